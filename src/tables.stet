@@ -1,0 +1,87 @@
+// Tables of numbers and categories, which are checked once, when they're made.
+
+pub type Kind = number | category
+pub data Column { name: Text, kind: Kind }
+pub type Value = number(F64) | category(Text)
+
+Value is Shown {
+  fn text(self) -> Text {
+    match self {
+      :number(number) => "{number}"
+      :category(category) => category
+    }
+  }
+}
+
+// NaN and the infinities are refused, because they have no rank or would spoil a mean.
+pub fn Value.fits(self, kind: Kind) -> Bool {
+  match self {
+    :number(number) => kind == :number and number.is_finite()
+    :category(_) => kind == :category
+  }
+}
+
+// Returns the number in a cell of a column of numbers, and panics on a category.
+pub fn Value.as_number(self) -> F64 {
+  :number(number) = self else panic("a category was read as a number")
+  number
+}
+
+// Returns the text in a cell of a column of categories, and panics on a number.
+pub fn Value.as_category(self) -> Str {
+  :category(category) = self else panic("a number was read as a category")
+  category
+}
+
+// Each row has one value for each column, in the same order.
+pub type Table { pub readonly columns: List<Column>, pub readonly rows: List<List<Value>> }
+  claim every row in @rows { row.size == @columns.size }
+
+// A `row` is an index into the rows, so it counts from 0.
+pub type TableError =
+  | no_columns
+  | repeated_column(Text)
+  | wrong_row_size(row: Size)
+  | wrong_value(row: Size, column: Column)
+
+TableError is Shown {
+  fn text(self) -> Text {
+    match self {
+      :no_columns => "a table needs at least one column"
+      :repeated_column(name) => "two columns are called {name}"
+      :wrong_row_size(row) => "the row at index {row} doesn't have one value for each column"
+      :wrong_value(row, column) => {
+        wanted = if column.kind == :number { "a finite number" } else { "a category" }
+        "the row at index {row} needs {wanted} for {column.name}"
+      }
+    }
+  }
+}
+
+pub fn Table.new(take columns: List<Column>, take rows: List<List<Value>>) -> Table
+    fails TableError {
+  claim if succeeds {
+    identical(result.columns, old columns) and identical(result.rows, old rows)
+  }
+
+  if columns.is_empty() { fail :no_columns }
+
+  var names = Set<Text>()
+  for column in columns {
+    if not names.add(column.name) { fail :repeated_column(column.name) }
+  }
+
+  for at, row in rows {
+    if row.size != columns.size { fail :wrong_row_size(at) }
+    for position, column in columns {
+      if not row[position].fits(column.kind) { fail :wrong_value(at, column) }
+    }
+  }
+
+  Table { columns, rows }
+}
+
+// Returns where the column with this name is in each row.
+pub fn Table.position(self, name: Str) -> Size? {
+  @columns.find_where(column => column.name == name)
+}
