@@ -1,0 +1,65 @@
+// Reads and writes tables as CSV text.
+
+import csv
+import ./tables { Column, Table, Value }
+
+// A `line` counts from 1, as an editor does.
+pub type CsvError =
+  | missing_column(Text)
+  | not_a_number(line: Size, column: Text)
+  | too_many_digits(line: Size, column: Text)
+
+CsvError is Shown {
+  fn text(self) -> Text {
+    match self {
+      :missing_column(name) => "the header has no column called {name}"
+      :not_a_number(line, column) => "line {line}: {column} isn't a finite number"
+      :too_many_digits(line, column) => {
+        "line {line}: {column} has too many digits for a number, so read it as a category"
+      }
+    }
+  }
+}
+
+pub fn parse(text: Str, columns: [Column]) -> Table {
+  var reader = csv.named_reader(text, ','), rows = List<List<Value>>()
+  positions = columns.map(column => {
+    reader.names.find(column.name) else fail CsvError.missing_column(column.name)
+  })
+
+  while reader.next() {
+    var row = List<Value>()
+    for at, column in columns {
+      row.push(parse_cell(reader.row[positions[at]], column, reader.line))
+    }
+
+    rows.push(row)
+  }
+
+  Table.new(columns, rows)
+}
+
+fn parse_cell(cell: Str, column: Column, line: Size) -> Value fails CsvError {
+  if column.kind == :category { return :category(cell) }
+
+  written = cell.trim()
+  number = written.to_float() else fail :not_a_number(line, column.name)
+  if not number.is_finite() { fail :not_a_number(line, column.name) }
+  if is_rounded_whole_number(written, number) { fail :too_many_digits(line, column.name) }
+  :number(number)
+}
+
+// A long whole number is usually an id, which rounding would silently turn into another one.
+fn is_rounded_whole_number(written: Str, number: F64) -> Bool {
+  digits = written[written.skip(0, ascii_set("+-0"))..]
+  number != 0.0
+    and digits.bytes.all(byte => byte.is_digit())
+    and digits != number.abs().without_exponent()
+}
+
+pub fn format(source: Table) -> Text {
+  var writer = csv.Writer.for_programs(',', line_ending: :lf)
+  writer.write_row(source.columns.map(column => column.name))
+  for row in source.rows { writer.write_row(row.map(value => "{value}")) }
+  writer.take_text()
+}

@@ -1,0 +1,34 @@
+const age = Column { name: "age", kind: :number }
+const town = Column { name: "town", kind: :category }
+
+test "only the named columns are read, in the order that they're named" {
+  people = parse("name,town,age\r\nAnn,\"Hull, East\", 31.5\r\nBo,,-2e3\r\n", [age, town])
+  expect format(people) == "age,town\n31.5,\"Hull, East\"\n-2000,\n"
+}
+
+expect parse("town\nHull\n", [age]) fails CsvError.missing_column("age")
+expect parse("age,town\n1\n", [age]) fails csv.ParseError { line: 2, .. }
+
+test "a cell that isn't a finite number is refused, with its line" {
+  cell = each("", "old", "NaN", "inf", "1e999")
+  expect parse("age,town\n1,Hull\n{cell},York\n", [age]) fails CsvError.not_a_number(3, "age")
+}
+
+test "a whole number is never rounded" {
+  expect parse("age\n9007199254740993\n", [age]) fails CsvError.too_many_digits(2, "age")
+  expect format(parse("age\n-9007199254740992\n+007\n00\n", [age]))
+    == "age\n-9007199254740992\n7\n0\n"
+}
+
+test "a blank category that's alone on its line isn't lost" {
+  towns = Table.new([town], [[:category("")], [:category("Hull")]])
+  expect parse(format(towns), [town]).rows == towns.rows
+}
+
+type Finite = F64 where it.is_finite()
+
+test "what's written reads back the same" (people: List<(Finite, Text)>) {
+  written =
+    Table.new([age, town], people.map(((years, name)) => [Value.number(years), :category(name)]))
+  expect parse(format(written), [age, town]).rows == written.rows
+}
