@@ -1,0 +1,19 @@
+expect middle_ranks([1e300, -4.0, 2.5]) == [2, 0, 1]
+expect middle_ranks([0.0, -0.0, 0.0, 1.0]) == [1, 1, 1, 3]
+
+test "categories are ranked by their spelling" {
+  sizes = Table.new(
+    [tables.Column { name: "size", kind: :category }],
+    [[:category("small")], [:category("large")], [:category("small")]],
+  )
+
+  expect rank_column(sizes, 0) == RankedColumn { kind: :category, ranks: [2, 0, 2] }
+}
+
+test "ranks are in the same order as their values" (values: List<u8>) {
+  ranks = middle_ranks(values)
+  for i, a in values {
+    expect ranks[i] < values.size
+    for j, b in values { expect (a < b) == (ranks[i] < ranks[j]) }
+  }
+}
