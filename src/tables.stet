@@ -85,3 +85,17 @@ pub fn Table.new(take columns: List<Column>, take rows: List<List<Value>>) -> Ta
 pub fn Table.position(self, name: Str) -> Size? {
   @columns.find_where(column => column.name == name)
 }
+
+// Makes a table with the same columns, from rows whose values were taken from this one.
+internal fn Table.with_rows(self, take rows: List<List<Value>>) -> Table {
+  proved require every row in rows { @supplies(row) }
+
+  Table { columns: @columns, rows }
+}
+
+// Whether a row has a value for each column, and each occurs in that same column of this table.
+pub spec fn Table.supplies(self, row: [Value]) -> Bool {
+  row.size == @columns.size and every position, value in row {
+    any own in @rows { identical(own[position], value) }
+  }
+}

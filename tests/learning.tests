@@ -1,0 +1,49 @@
+import lookalike { DrawOptions, TreeLimits, Value }
+import ./samples { end, numbers, price, room, start, stays, stays_model }
+
+fn is_priced_sensibly(row: [Value]) -> Bool {
+  (row[room].as_category() == "suite") == (row[price].as_number() >= 300.0)
+}
+
+test "the order has to name each column once" {
+  source = numbers(["a", "b"], [[1.0, 2.0]])
+  expect lookalike.learn(source, ["a", "c"]) fails :unknown_column("c")
+  expect lookalike.learn(source, ["a", "b", "a"]) fails :repeated_column("a")
+  expect lookalike.learn(source, ["b"]) fails :omitted_column("a")
+}
+
+test "an empty source is refused" {
+  source = numbers(["a"], [])
+  expect lookalike.learn(source, ["a"]) fails :no_rows
+}
+
+test "a source that's smaller than a leaf is never split" {
+  model = lookalike.learn(numbers(["a", "b"], [[1.0, 2.0], [3.0, 4.0]]), ["a", "b"])
+  expect model.leaf_sizes(1) == [2]
+}
+
+test "a column is learned only from those before it" {
+  source = numbers(["a", "b"], [[1.0, 2.0], [3.0, 4.0]])
+  model = lookalike.learn(source, ["b", "a"], TreeLimits { min_leaf: 1 })
+  expect model.leaf_sizes(0) == [1, 1] and model.leaf_sizes(1) == [2]
+}
+
+test "relationships and the layout are kept, in any order" {
+  order: List<Text> = each(["room", "price", "start", "end"], ["end", "price", "start", "room"])
+  drawn = lookalike.draw(lookalike.learn(stays(), order), 500)
+  expect drawn.columns == stays().columns and drawn.rows.size == 500
+  expect drawn.rows.all(row => is_priced_sensibly(row))
+  expect drawn.rows.all(row => (row[end].as_number() - row[start].as_number()).abs() < 21.0)
+}
+
+test "with no questions, columns are only shuffled, and make nonsense" {
+  model = lookalike.learn(stays(), ["room", "price", "start", "end"], TreeLimits { max_depth: 0 })
+  expect lookalike.draw(model, 500).rows.count(row => not is_priced_sensibly(row)) > 150
+}
+
+test "the seed decides the rows" {
+  model = stays_model()
+  first = lookalike.draw(model, 20, DrawOptions { seed: 7 }).rows
+  expect lookalike.draw(model, 20, DrawOptions { seed: 7 }).rows == first
+  expect lookalike.draw(model, 20, DrawOptions { seed: 8 }).rows != first
+}

@@ -1,0 +1,42 @@
+// Tables that several test files use.
+
+import lookalike { Column, Model, Table, Value }
+import random
+
+// The positions of the columns in `stays`.
+pub const room = 0
+pub const price = 1
+pub const start = 2
+pub const end = 3
+
+// Makes 600 hotel stays of one to three nights. A single costs 50 to 99, a double 90 to 139, and a
+// suite 300 to 349.
+pub fn stays() -> Table {
+  var rng = random.new(1), rows = List<List<Value>>()
+  for _ in 0..200 {
+    for (name, lowest_price) in [("single", 50), ("double", 90), ("suite", 300)] {
+      day = rng.below(365)
+      rows.push([
+        :category(name),
+        :number(F64(lowest_price + rng.below(50))),
+        :number(F64(day)),
+        :number(F64(day + rng.between(1, 3))),
+      ])
+    }
+  }
+
+  Table.new(
+    [Column { name: "room", kind: :category }] + number_columns(["price", "start", "end"]),
+    rows,
+  )
+}
+
+pub fn stays_model() -> Model { lookalike.learn(stays(), ["room", "price", "start", "end"]) }
+
+pub fn numbers(names: [Text], rows: [List<F64>]) -> Table {
+  Table.new(number_columns(names), rows.map(row => row.map(number => Value.number(number))))
+}
+
+fn number_columns(names: [Text]) -> List<Column> {
+  names.map(name => Column { name, kind: :number })
+}
