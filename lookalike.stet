@@ -8,10 +8,9 @@ import csv
 import ./src/csv_tables
 import ./src/drawing
 import ./src/models
+import ./src/rules
 import ./src/tables
 import ./src/trees
-
-pub type LeafSize = trees.LeafSize
 
 pub type Table = tables.Table
 pub type Column = tables.Column
@@ -22,9 +21,24 @@ pub type CsvError = csv_tables.CsvError
 
 pub type Model = models.Model
 pub type TreeLimits = trees.TreeLimits
+pub type LeafSize = trees.LeafSize
 pub type LearnError = models.LearnError
 
+pub type Rule = rules.Rule
+pub type Relation = rules.Relation
+pub type RuleError = rules.RuleError
+
 pub type DrawOptions = drawing.DrawOptions
+pub type Tries = drawing.Tries
+pub type Shortfall = drawing.Shortfall
+pub type Objection = drawing.Objection
+
+pub data Sample {
+  // The new rows, with the source's columns in the source's own order.
+  drawn: Table,
+  // Only `draw_up_to` ever sets this.
+  shortfall: Shortfall?,
+}
 
 // Grows a tree for each column, from the columns before it in `order`. That has to name each of the
 // source's columns once.
@@ -44,12 +58,50 @@ pub fn learn(take source: Table, order: [Text], limits: TreeLimits = TreeLimits 
   models.learn(source, order, limits)
 }
 
-// Draws `count` new rows, which have the source's columns in the source's own order.
-pub fn draw(model: Model, count: Size, options: DrawOptions = DrawOptions {}) -> Table {
-  claim result.rows.size == count
-  claim every row in result.rows { model.source.supplies(row) }
+// Draws exactly `count` rows that pass the rules, or else fails with the shortfall.
+pub fn draw(
+  model: Model,
+  count: Size,
+  rules: [Rule] = [],
+  options: DrawOptions = DrawOptions {},
+) -> Sample fails RuleError | Shortfall {
+  claim if succeeds { result.drawn.rows.size == count and result.shortfall is none }
+  claim if succeeds { keeps_promises(result.drawn, model.source, rules) }
 
-  drawing.draw_rows(model, count, options)
+  sample = draw_up_to(model, count, rules, options)
+  if sample.shortfall is some(shortfall) { fail shortfall }
+  sample
+}
+
+// Like `draw`, but if it has to stop short, it returns the rows that it has with the shortfall.
+pub fn draw_up_to(
+  model: Model,
+  count: Size,
+  rules: [Rule] = [],
+  options: DrawOptions = DrawOptions {},
+) -> Sample fails RuleError {
+  claim if succeeds { keeps_promises(result.drawn, model.source, rules) }
+  claim if succeeds {
+    if result.shortfall is some(shortfall) {
+      shortfall.requested == count
+        and shortfall.missing > 0
+        and result.drawn.rows.size + shortfall.missing == count
+    } else {
+      result.drawn.rows.size == count
+    }
+  }
+
+  (drawn, shortfall) = drawing.draw_rows(model, count, rules, options)
+  Sample { drawn, shortfall }
+}
+
+// What's true of every table that's drawn.
+pub spec fn keeps_promises(drawn: Table, source: Table, rules: [Rule]) -> Bool {
+  drawn.columns == source.columns
+    and (every row in drawn.rows {
+      every rule in rules { rule.allows(source, row) }
+    })
+    and (every row in drawn.rows { source.supplies(row) })
 }
 
 // Reads these columns from CSV text that starts with a header. Any others, such as names and ids,

@@ -1,30 +1,91 @@
-// Builds new rows from a model.
+// Decides which proposed rows are returned, and when to give up.
 
 import random { Rng }
 import ./models { Model }
+import ./proposals { Proposer }
+import ./rules { Rule, RuleError }
 import ./tables { Table, Value }
 
+pub type Tries = Size where it >= 1
+
 pub data DrawOptions {
-  // The same model and options always give the same rows.
+  // The same model, rules and options always give the same rows.
   seed: Int = 0,
+  // Drawing stops short when this many tries at one row have all been rejected.
+  max_tries: Tries = 10_000,
 }
 
-pub fn draw_rows(model: Model, count: Size, options: DrawOptions) -> Table {
-  var rng = random.new(options.seed)
-  model.source.with_rows(List.filled_by(count, _ => propose_row(model, edit rng)))
+// Why a try was rejected. A rule is given by its index.
+pub type Objection = broke_rule(Size)
+
+pub data Shortfall {
+  requested: Size,
+  missing: Size,
+  // Counts the tries at the row that couldn't be drawn, each under its first objection.
+  objections: Map<Objection, Int>,
 }
 
-// Fills in a row in the model's order. Each value comes from a donor, which is a random source row
-// in the leaf that matches the row so far.
-fn propose_row(model: Model, edit rng: Rng) -> List<Value> {
-  // The first source row only gives this its shape. Every value is replaced before it's read.
-  var row = copy model.source.rows[0]
-  var row_ranks = List.filled(row.size, Size(0))
-  for position in model.order {
-    donor = rng.choice(model.donors(position, row_ranks)) else panic("no leaf is empty")
-    row[position] = model.source.rows[donor][position]
-    row_ranks[position] = model.rank(donor, position)
+Shortfall is Shown {
+  fn text(self) -> Text {
+    reasons = @objections.map((objection, tries) => match objection {
+      :broke_rule(index) => "{tries} broke the rule at index {index}"
+    })
+
+    "{@missing} of {@requested} rows are missing, because max_tries ran out: {reasons.join(", ")}"
+  }
+}
+
+pub fn draw_rows(
+  model: Model,
+  count: Size,
+  rules: [Rule],
+  options: DrawOptions,
+) -> (Table, Shortfall?) fails RuleError {
+  for rule in rules { rule.validate(model.source) }
+
+  proposer = Proposer.new(model, rules)
+  var rng = random.new(options.seed), rows = List<List<Value>>()
+  for done in 0..count {
+    match draw_row(proposer, options.max_tries, edit rng) {
+      :found(row) => rows.push(row)
+      :gave_up(objections) => {
+        shortfall = Shortfall { requested: count, missing: count - done, objections }
+        return (model.source.with_rows(rows), shortfall)
+      }
+    }
   }
 
-  row
+  (model.source.with_rows(rows), none)
+}
+
+type Search = found(List<Value>) | gave_up(Map<Objection, Int>)
+
+fn draw_row(proposer: Proposer, max_tries: Tries, edit rng: Rng) -> Search {
+  claim if result is :found(row) {
+    proposer.model.source.supplies(row)
+      and every rule in proposer.rules { rule.allows(proposer.model.source, row) }
+  }
+
+  var objections = Map<Objection, Int>()
+  for _ in 0..max_tries {
+    objection = match proposer.propose(edit rng) {
+      :row(row) => objection_to(row, proposer.model.source, proposer.rules) else return :found(row)
+      :stopped_by_rule(index) => Objection.broke_rule(index)
+    }
+
+    objections.increment(objection)
+  }
+
+  :gave_up(objections)
+}
+
+// Every rule is tested here on the finished row, whatever was tested while it was being built.
+fn objection_to(row: [Value], source: Table, rules: [Rule]) -> Objection? {
+  claim (result is none) == every rule in rules { rule.allows(source, row) }
+
+  for index, rule in rules {
+    if not rule.allows(source, row) { return :broke_rule(index) }
+  }
+
+  none
 }

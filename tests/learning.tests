@@ -30,7 +30,7 @@ test "a column is learned only from those before it" {
 
 test "relationships and the layout are kept, in any order" {
   order: List<Text> = each(["room", "price", "start", "end"], ["end", "price", "start", "room"])
-  drawn = lookalike.draw(lookalike.learn(stays(), order), 500)
+  drawn = lookalike.draw(lookalike.learn(stays(), order), 500).drawn
   expect drawn.columns == stays().columns and drawn.rows.size == 500
   expect drawn.rows.all(row => is_priced_sensibly(row))
   expect drawn.rows.all(row => (row[end].as_number() - row[start].as_number()).abs() < 21.0)
@@ -38,12 +38,12 @@ test "relationships and the layout are kept, in any order" {
 
 test "with no questions, columns are only shuffled, and make nonsense" {
   model = lookalike.learn(stays(), ["room", "price", "start", "end"], TreeLimits { max_depth: 0 })
-  expect lookalike.draw(model, 500).rows.count(row => not is_priced_sensibly(row)) > 150
+  expect lookalike.draw(model, 500).drawn.rows.count(row => not is_priced_sensibly(row)) > 150
 }
 
 test "the seed decides the rows" {
   model = stays_model()
-  first = lookalike.draw(model, 20, DrawOptions { seed: 7 }).rows
-  expect lookalike.draw(model, 20, DrawOptions { seed: 7 }).rows == first
-  expect lookalike.draw(model, 20, DrawOptions { seed: 8 }).rows != first
+  first = lookalike.draw(model, 20, options: DrawOptions { seed: 7 }).drawn.rows
+  expect lookalike.draw(model, 20, options: DrawOptions { seed: 7 }).drawn.rows == first
+  expect lookalike.draw(model, 20, options: DrawOptions { seed: 8 }).drawn.rows != first
 }
