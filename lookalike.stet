@@ -66,7 +66,7 @@ pub fn draw(
   options: DrawOptions = DrawOptions {},
 ) -> Sample fails RuleError | Shortfall {
   claim if succeeds { result.drawn.rows.size == count and result.shortfall is none }
-  claim if succeeds { keeps_promises(result.drawn, model.source, rules) }
+  claim if succeeds { keeps_promises(result.drawn, model.source, rules, options) }
 
   sample = draw_up_to(model, count, rules, options)
   if sample.shortfall is some(shortfall) { fail shortfall }
@@ -80,7 +80,7 @@ pub fn draw_up_to(
   rules: [Rule] = [],
   options: DrawOptions = DrawOptions {},
 ) -> Sample fails RuleError {
-  claim if succeeds { keeps_promises(result.drawn, model.source, rules) }
+  claim if succeeds { keeps_promises(result.drawn, model.source, rules, options) }
   claim if succeeds {
     if result.shortfall is some(shortfall) {
       shortfall.requested == count
@@ -96,12 +96,22 @@ pub fn draw_up_to(
 }
 
 // What's true of every table that's drawn.
-pub spec fn keeps_promises(drawn: Table, source: Table, rules: [Rule]) -> Bool {
+pub spec fn keeps_promises(
+  drawn: Table,
+  source: Table,
+  rules: [Rule],
+  options: DrawOptions,
+) -> Bool {
   drawn.columns == source.columns
     and (every row in drawn.rows {
       every rule in rules { rule.allows(source, row) }
     })
     and (every row in drawn.rows { source.supplies(row) })
+    and if options.ban_copies {
+      every row in drawn.rows {
+        every own in source.rows { row != own }
+      }
+    }
 }
 
 // Reads these columns from CSV text that starts with a header. Any others, such as names and ids,

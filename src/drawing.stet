@@ -3,6 +3,7 @@
 import random { Rng }
 import ./models { Model }
 import ./proposals { Proposer }
+import ./row_sets { RowSet }
 import ./rules { Rule, RuleError }
 import ./tables { Table, Value }
 
@@ -11,12 +12,14 @@ pub type Tries = Size where it >= 1
 pub data DrawOptions {
   // The same model, rules and options always give the same rows.
   seed: Int = 0,
+  // Rejects a row that equals a source row in every column.
+  ban_copies: Bool = false,
   // Drawing stops short when this many tries at one row have all been rejected.
   max_tries: Tries = 10_000,
 }
 
 // Why a try was rejected. A rule is given by its index.
-pub type Objection = broke_rule(Size)
+pub type Objection = broke_rule(Size) | copied_source
 
 pub data Shortfall {
   requested: Size,
@@ -29,6 +32,7 @@ Shortfall is Shown {
   fn text(self) -> Text {
     reasons = @objections.map((objection, tries) => match objection {
       :broke_rule(index) => "{tries} broke the rule at index {index}"
+      :copied_source => "{tries} copied a source row"
     })
 
     "{@missing} of {@requested} rows are missing, because max_tries ran out: {reasons.join(", ")}"
@@ -44,9 +48,10 @@ pub fn draw_rows(
   for rule in rules { rule.validate(model.source) }
 
   proposer = Proposer.new(model, rules)
+  banned = RowSet.new(if options.ban_copies { model.source.rows } else { [] })
   var rng = random.new(options.seed), rows = List<List<Value>>()
   for done in 0..count {
-    match draw_row(proposer, options.max_tries, edit rng) {
+    match draw_row(proposer, banned, options.max_tries, edit rng) {
       :found(row) => rows.push(row)
       :gave_up(objections) => {
         shortfall = Shortfall { requested: count, missing: count - done, objections }
@@ -60,16 +65,18 @@ pub fn draw_rows(
 
 type Search = found(List<Value>) | gave_up(Map<Objection, Int>)
 
-fn draw_row(proposer: Proposer, max_tries: Tries, edit rng: Rng) -> Search {
+fn draw_row(proposer: Proposer, banned: RowSet, max_tries: Tries, edit rng: Rng) -> Search {
   claim if result is :found(row) {
     proposer.model.source.supplies(row)
+      and not banned.contains(row)
       and every rule in proposer.rules { rule.allows(proposer.model.source, row) }
   }
 
   var objections = Map<Objection, Int>()
   for _ in 0..max_tries {
     objection = match proposer.propose(edit rng) {
-      :row(row) => objection_to(row, proposer.model.source, proposer.rules) else return :found(row)
+      :row(row) =>
+        objection_to(row, proposer.model.source, proposer.rules, banned) else return :found(row)
       :stopped_by_rule(index) => Objection.broke_rule(index)
     }
 
@@ -80,12 +87,13 @@ fn draw_row(proposer: Proposer, max_tries: Tries, edit rng: Rng) -> Search {
 }
 
 // Every rule is tested here on the finished row, whatever was tested while it was being built.
-fn objection_to(row: [Value], source: Table, rules: [Rule]) -> Objection? {
-  claim (result is none) == every rule in rules { rule.allows(source, row) }
+fn objection_to(row: [Value], source: Table, rules: [Rule], banned: RowSet) -> Objection? {
+  claim (result is none)
+    == (not banned.contains(row) and every rule in rules { rule.allows(source, row) })
 
   for index, rule in rules {
     if not rule.allows(source, row) { return :broke_rule(index) }
   }
 
-  none
+  if banned.has(row) { :copied_source } else { none }
 }

@@ -1,0 +1,74 @@
+import lookalike { Column, DrawOptions, Rule, Table, TreeLimits, Value }
+import ./samples { numbers, stays_model }
+
+const no_copies = DrawOptions { ban_copies: true }
+
+test "copies are drawn unless they're banned" {
+  model = stays_model()
+  expect lookalike.draw(model, 500).drawn.rows.any(row => model.source.rows.has(row))
+  expect not lookalike.draw(model, 500, [], no_copies).drawn.rows
+    .any(row => model.source.rows.has(row))
+}
+
+test "drawn rows may repeat each other" {
+  model = lookalike.learn(numbers(["a", "b"], [[1.0, 2.0], [3.0, 4.0]]), ["a", "b"])
+  sample = lookalike.draw(model, 2, [:compare("a", :below, "b")], no_copies)
+  expect lookalike.to_csv(sample.drawn) == "a,b\n1,4\n1,4\n"
+}
+
+test "if only copies can be drawn, the shortfall says so" {
+  source = each(
+    numbers(["a"], [[1.0], [2.0]]),
+    numbers(["a", "b"], [[1.0, 2.0]]),
+    numbers(["a", "b"], [[0.0, 1.0], [-0.0, 2.0]]),
+  )
+
+  model = lookalike.learn(source, source.columns.map(column => column.name))
+  expect lookalike.draw_up_to(model, 3, [], no_copies).shortfall is some(shortfall)
+    and "{shortfall}"
+      == "3 of 3 rows are missing, because max_tries ran out: 10000 copied a source row"
+}
+
+type Small = Int where 0 <= it <= 4
+
+// This spells the rules out again, so that it doesn't depend on how the package reads them.
+test "every promise holds for any small table" (
+  first: [Small; 3],
+  others: List<[Small; 3]>,
+  spare: Small,
+  seed: Int,
+  ban_copies: Bool,
+  is_reversed: Bool,
+) {
+  source = Table.new(
+    [
+      Column { name: "team", kind: :category },
+      Column { name: "start", kind: :number },
+      Column { name: "end", kind: :number },
+    ],
+    (others + [first]).map(row => [
+      Value.category("t{row[0]}"),
+      :number(F64(row[1])),
+      :number(F64(row[2])),
+    ]),
+  )
+
+  names = source.columns.map(column => column.name)
+  model = lookalike.learn(source, if is_reversed { names.reversed() } else { names }, TreeLimits {
+    min_leaf: 1 + spare,
+  })
+
+  rules = [
+    Rule.compare("end", :above, "start"),
+    Rule.when(:one_of("team", ["t0"]), :limit("end", :at_most, 2.0)),
+  ]
+
+  sample = lookalike.draw_up_to(model, 10, rules, DrawOptions { seed, ban_copies, max_tries: 20 })
+  expect sample.drawn.rows.size + (sample.shortfall?.missing else 0) == 10
+  for row in sample.drawn.rows {
+    expect row[2].as_number() > row[1].as_number()
+    expect row[0].as_category() != "t0" or row[2].as_number() <= 2.0
+    expect source.rows.any(own => own[0] == row[0])
+    expect not (ban_copies and source.rows.has(row))
+  }
+}
