@@ -5,7 +5,9 @@
 pub module
 
 import csv
+import ./src/comparisons
 import ./src/csv_tables
+import ./src/distributions
 import ./src/drawing
 import ./src/models
 import ./src/rules
@@ -33,9 +35,17 @@ pub type Tries = drawing.Tries
 pub type Shortfall = drawing.Shortfall
 pub type Objection = drawing.Objection
 
+pub type Comparison = comparisons.Comparison
+pub type ColumnComparison = distributions.ColumnComparison
+pub type Details = distributions.Details
+pub type Summary = distributions.Summary
+pub type Share = distributions.Share
+
 pub data Sample {
   // The new rows, with the source's columns in the source's own order.
   drawn: Table,
+  // This is none if there are no rows to compare.
+  comparison: Comparison?,
   // Only `draw_up_to` ever sets this.
   shortfall: Shortfall?,
 }
@@ -92,7 +102,7 @@ pub fn draw_up_to(
   }
 
   (drawn, shortfall) = drawing.draw_rows(model, count, rules, options)
-  Sample { drawn, shortfall }
+  Sample { drawn, comparison: comparisons.compare(model.source, drawn), shortfall }
 }
 
 // What's true of every table that's drawn.

@@ -10,8 +10,8 @@ pub data RankedColumn { kind: Kind, ranks: List<Size> }
 pub fn rank_column(source: Table, position: Size) -> RankedColumn {
   kind = source.columns[position].kind
   ranks = match kind {
-    :number => middle_ranks(source.rows.map(row => row[position].as_number()))
-    :category => middle_ranks(source.rows.map(row => row[position].as_category()))
+    :number => middle_ranks(source.numbers(position))
+    :category => middle_ranks(source.categories(position))
   }
 
   RankedColumn { kind, ranks }

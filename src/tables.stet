@@ -86,6 +86,16 @@ pub fn Table.position(self, name: Str) -> Size? {
   @columns.find_where(column => column.name == name)
 }
 
+// Returns a whole column, which has to be of numbers.
+pub fn Table.numbers(self, position: Size) -> List<F64> {
+  @rows.map(row => row[position].as_number())
+}
+
+// Returns a whole column, which has to be of categories.
+pub fn Table.categories(self, position: Size) -> List<Str> {
+  @rows.map(row => row[position].as_category())
+}
+
 // Makes a table with the same columns, from rows whose values were taken from this one.
 internal fn Table.with_rows(self, take rows: List<List<Value>>) -> Table {
   proved require every row in rows { @supplies(row) }

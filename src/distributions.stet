@@ -1,0 +1,86 @@
+// Compares the distribution of one column in the source and in the drawn rows.
+
+import math
+import sorted
+import ./tables { Table }
+
+pub data ColumnComparison {
+  name: Text,
+  // This goes from 0 for the same distribution to 1 for nothing in common. It's the
+  // Kolmogorov-Smirnov distance for numbers, and the total variation distance for categories.
+  distance: F64,
+  details: Details,
+}
+
+// The shares are of all the source's categories, with the commonest there first.
+pub type Details = numbers(source: Summary, drawn: Summary) | categories(List<Share>)
+
+pub data Summary {
+  lowest: F64,
+  lower_quartile: F64,
+  median: F64,
+  upper_quartile: F64,
+  highest: F64,
+  mean: F64,
+}
+
+// The fraction of each table's rows that have a category.
+pub data Share { category: Text, source: F64, drawn: F64 }
+
+pub fn compare_column(source: Table, drawn: Table, position: Size) -> ColumnComparison {
+  require source.columns == drawn.columns, source.rows.size > 0, drawn.rows.size > 0
+
+  column = source.columns[position]
+  match column.kind {
+    :number => compare_numbers(column.name, source.numbers(position), drawn.numbers(position))
+    :category =>
+      compare_categories(column.name, source.categories(position), drawn.categories(position))
+  }
+}
+
+fn compare_numbers(name: Str, take source: List<F64>, take drawn: List<F64>) -> ColumnComparison {
+  source.sort()
+  drawn.sort()
+
+  // Every drawn number is one of the source's, so the widest gap is at one of those.
+  var distance = 0.0
+  for number in source {
+    distance = max(distance, (share_up_to(source, number) - share_up_to(drawn, number)).abs())
+  }
+
+  ColumnComparison { name, distance, details: :numbers(summarize(source), summarize(drawn)) }
+}
+
+fn share_up_to(ascending: [F64], limit: F64) -> F64 {
+  F64(ascending.partition_point(number => number <= limit)) / F64(ascending.size)
+}
+
+fn summarize(numbers: [F64]) -> Summary {
+  some([lowest, lower_quartile, median, upper_quartile, highest]) =
+    sorted.quantiles(numbers, [0.0, 0.25, 0.5, 0.75, 1.0]) else panic("a column has finite numbers")
+
+  // Each is divided first, since their plain sum could overflow. Rounding those quotients can
+  // carry the result just past the numbers themselves, where no mean can be.
+  mean = math.exact_sum(numbers.map(number => number / F64(numbers.size))).clamp(lowest, highest)
+  Summary { lowest, lower_quartile, median, upper_quartile, highest, mean }
+}
+
+fn compare_categories(name: Str, source: [Str], drawn: [Str]) -> ColumnComparison {
+  (source_counts, drawn_counts) = (tally(source), tally(drawn))
+  var shares = source_counts.map((category, count) => Share {
+    category,
+    source: F64(count) / F64(source.size),
+    drawn: F64(drawn_counts.get(category) else 0) / F64(drawn.size),
+  })
+
+  shares.sort_by(share => -share.source)
+  distance = shares.sum(share => (share.source - share.drawn).abs()) / 2.0
+  ColumnComparison { name, distance, details: :categories(shares) }
+}
+
+fn tally(categories: [Str]) -> Map<Text, Int> {
+  var counts = Map<Text, Int>()
+  for category in categories { counts.increment(category) }
+
+  counts
+}
