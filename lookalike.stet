@@ -10,6 +10,7 @@ import ./src/csv_tables
 import ./src/distributions
 import ./src/drawing
 import ./src/models
+import ./src/relationships
 import ./src/rules
 import ./src/tables
 import ./src/trees
@@ -40,6 +41,7 @@ pub type ColumnComparison = distributions.ColumnComparison
 pub type Details = distributions.Details
 pub type Summary = distributions.Summary
 pub type Share = distributions.Share
+pub type PairComparison = relationships.PairComparison
 
 pub data Sample {
   // The new rows, with the source's columns in the source's own order.

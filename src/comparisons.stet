@@ -1,9 +1,10 @@
 // Says how much the drawn rows look like the source.
 
 import ./distributions { ColumnComparison }
+import ./relationships { PairComparison }
 import ./tables { Table }
 
-pub data Comparison { columns: List<ColumnComparison> }
+pub data Comparison { columns: List<ColumnComparison>, pairs: List<PairComparison> }
 
 // Returns none if no rows were drawn, since they then have no distribution.
 pub fn compare(source: Table, drawn: Table) -> Comparison? {
@@ -11,5 +12,5 @@ pub fn compare(source: Table, drawn: Table) -> Comparison? {
 
   columns =
     List.filled_by(source.columns.size, at => distributions.compare_column(source, drawn, at))
-  Comparison { columns }
+  Comparison { columns, pairs: relationships.compare_pairs(source, drawn) }
 }

@@ -16,3 +16,20 @@ test "the comparison shows what a rule did to a column" {
 test "there's no comparison without rows" {
   expect lookalike.draw(stays_model(), 0).comparison is none
 }
+
+fn start_and_end(max_depth: Size) -> lookalike.PairComparison {
+  model = lookalike.learn(samples.stays(), ["room", "price", "start", "end"], lookalike.TreeLimits {
+    max_depth,
+  })
+
+  comparison = lookalike.draw(model, 3000).comparison else panic("rows were drawn")
+  [_, _, _, _, _, last] = comparison.pairs else panic("four columns make six pairs")
+  last
+}
+
+test "a pair's distance tells a learned table from a shuffled one" {
+  (learned, shuffled) = (start_and_end(10), start_and_end(0))
+  expect learned.first == "start" and learned.second == "end"
+  expect learned.distance < 0.05 and learned.distance_if_shuffled > 0.75
+  expect (shuffled.distance - shuffled.distance_if_shuffled).abs() < 0.03
+}
