@@ -1,6 +1,7 @@
 // Says how much the drawn rows look like the source.
 
-import ./distributions { ColumnComparison }
+import unicode
+import ./distributions { ColumnComparison, Summary }
 import ./relationships { PairComparison }
 import ./tables { Table }
 
@@ -13,4 +14,51 @@ pub fn compare(source: Table, drawn: Table) -> Comparison? {
   columns =
     List.filled_by(source.columns.size, at => distributions.compare_column(source, drawn, at))
   Comparison { columns, pairs: relationships.compare_pairs(source, drawn) }
+}
+
+// Has a line for each column, and then one for each pair, with the strongest relationship first.
+Comparison is Shown {
+  fn text(self) -> Text {
+    if @pairs.is_empty() { return columns_text(@columns) }
+    "{columns_text(@columns)}\n\n{pairs_text(@pairs)}"
+  }
+}
+
+fn columns_text(columns: [ColumnComparison]) -> Text {
+  var lines: List<List<Text>> = [["column", "distance", "source", "drawn"]]
+  for column in columns {
+    (in_source, in_drawn) = match column.details {
+      :numbers(source, drawn) => (summary_text(source), summary_text(drawn))
+      :categories(shares) => {
+        commonest = shares[0]
+        (
+          share_text(commonest.category, commonest.source),
+          share_text(commonest.category, commonest.drawn),
+        )
+      }
+    }
+
+    lines.push([column.name, column.distance.to_fixed(3), in_source, in_drawn])
+  }
+
+  unicode.format_table(lines, [:left, :right, :left, :left]).trim_end()
+}
+
+fn summary_text(summary: Summary) -> Text {
+  "{summary.lowest} to {summary.highest}, mean {summary.mean.to_fixed(2)}"
+}
+
+fn share_text(category: Str, share: F64) -> Text { "{(share * 100.0).to_fixed(0)}% {category}" }
+
+fn pairs_text(pairs: [PairComparison]) -> Text {
+  var lines: List<List<Text>> = [["pair", "distance", "if shuffled"]]
+  for pair in pairs.sorted_by(each_pair => -each_pair.distance_if_shuffled) {
+    lines.push([
+      "{pair.first}, {pair.second}",
+      pair.distance.to_fixed(3),
+      pair.distance_if_shuffled.to_fixed(3),
+    ])
+  }
+
+  unicode.format_table(lines, [:left, :right, :right]).trim_end()
 }
