@@ -1,0 +1,54 @@
+// Times a large table. It takes the numbers of source rows, columns and rows to draw.
+
+import lookalike { Column, DrawOptions, Rule, Table, Value }
+import random
+
+// Every third column is a category, and each column depends on the one before it.
+fn make_source(row_count: Size, column_count: Size) -> Table {
+  columns = List.filled_by(column_count, at => Column {
+    name: "c{at}",
+    kind: if at % 3 == 2 { :category } else { :number },
+  })
+
+  var rng = random.new(1)
+  rows = List.filled_by(row_count, _ => {
+    var level = rng.float() * 1000.0
+    columns.map(column => {
+      level += rng.float() * 50.0
+      if column.kind == :number {
+        Value.number(level)
+      } else {
+        Value.category("group {(level / 20.0).floor()}")
+      }
+    })
+  })
+
+  Table.new(columns, rows)
+}
+
+fn main() -> u8 {
+  sizes = Env.args().map(arg => Size.of(try arg.to_int()))
+  [some(row_count), some(column_count), some(count)] = sizes else {
+    Log.line("give the numbers of source rows, columns and rows to draw")
+    return 2
+  }
+
+  source = make_source(row_count, column_count)
+  names = source.columns.map(column => column.name)
+  rules =
+    List.filled_by(column_count / 3, at => Rule.compare(names[3 * at + 1], :above, names[3 * at]))
+
+  started = Clock.monotonic()
+  model = lookalike.learn(source, names)
+  learned = Clock.monotonic()
+  Console.print("learned {row_count} rows in {learned - started}")
+
+  sample = lookalike.draw(model, count, rules, DrawOptions { ban_copies: true })
+  Console.print("drew and compared {count} rows in {Clock.monotonic() - learned}")
+  if sample.comparison is some(comparison)
+      and comparison.pairs.max_by(pair => pair.distance) is some(worst) {
+    Console.print("the worst pair's distance is {worst.distance.to_fixed(3)}")
+  }
+
+  0
+}
