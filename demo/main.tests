@@ -6,6 +6,6 @@ test "the demo prints what the README shows" {
   printed = stdout.out.utf8_lossy()
   expect code == 0
   expect printed.starts_with("room,guests,check_in,check_out,nightly_rate\ndouble,1,6,9,113\n")
-  expect printed.contains("room             0.021  46% double              48% double\n")
-  expect printed.contains("check_in, check_out         0.085        0.524\n")
+  expect printed.contains("room             0.008  46% double              46% double\n")
+  expect printed.contains("check_in, check_out         0.072        0.524\n")
 }

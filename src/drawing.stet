@@ -1,11 +1,15 @@
 // Decides which proposed rows are returned, and when to give up.
 
+import parallel
 import random { Rng }
 import ./models { Model }
 import ./proposals { Proposer }
 import ./row_sets { RowSet }
 import ./rules { Rule, RuleError }
 import ./tables { Table, Value }
+
+// The most rows that are drawn side by side.
+const max_batch = 4096
 
 pub type Tries = Size where it >= 1
 
@@ -49,13 +53,30 @@ pub fn draw_rows(
 
   proposer = Proposer.new(model, rules)
   banned = RowSet.new(if options.ban_copies { model.source.rows } else { [] })
-  var rng = random.new(options.seed), rows = List<List<Value>>()
-  for done in 0..count {
-    match draw_row(proposer, banned, options.max_tries, edit rng) {
-      :found(row) => rows.push(row)
-      :gave_up(objections) => {
-        shortfall = Shortfall { requested: count, missing: count - done, objections }
-        return (model.source.with_rows(rows), shortfall)
+  var rows = List<List<Value>>()
+  while rows.size < count {
+    invariant every row in rows { may_return(row, proposer, banned) }
+
+    // Batches start small, so that little work is wasted on rules that can't be met.
+    done = rows.size
+    batch = parallel.filled_by(min(count - done, min(done + 1, max_batch)), at => {
+      var rng = random.stream(options.seed, done + at)
+      draw_row(proposer, banned, options.max_tries, edit rng)
+    })
+
+    prove every search in batch {
+      if search is :found(row) { may_return(row, proposer, banned) }
+    }
+
+    for search in take batch {
+      invariant every row in rows { may_return(row, proposer, banned) }
+
+      match take search {
+        :found(row) => rows.push(row)
+        :gave_up(objections) => {
+          shortfall = Shortfall { requested: count, missing: count - rows.size, objections }
+          return (model.source.with_rows(rows), shortfall)
+        }
       }
     }
   }
@@ -66,11 +87,7 @@ pub fn draw_rows(
 type Search = found(List<Value>) | gave_up(Map<Objection, Int>)
 
 fn draw_row(proposer: Proposer, banned: RowSet, max_tries: Tries, edit rng: Rng) -> Search {
-  claim if result is :found(row) {
-    proposer.model.source.supplies(row)
-      and not banned.contains(row)
-      and every rule in proposer.rules { rule.allows(proposer.model.source, row) }
-  }
+  claim if result is :found(row) { may_return(row, proposer, banned) }
 
   var objections = Map<Objection, Int>()
   for _ in 0..max_tries {
@@ -96,4 +113,10 @@ fn objection_to(row: [Value], source: Table, rules: [Rule], banned: RowSet) -> O
   }
 
   if banned.has(row) { :copied_source } else { none }
+}
+
+spec fn may_return(row: [Value], proposer: Proposer, banned: RowSet) -> Bool {
+  proposer.model.source.supplies(row)
+    and not banned.contains(row)
+    and every rule in proposer.rules { rule.allows(proposer.model.source, row) }
 }

@@ -1,5 +1,6 @@
 // What's learned from a table, which is a tree for each of its columns.
 
+import parallel
 import ./ranks { RankedColumn }
 import ./tables { Table }
 import ./trees { Tree, TreeLimits }
@@ -31,8 +32,8 @@ pub fn learn(take source: Table, names: [Text], limits: TreeLimits) -> Model fai
   order = resolve_order(source, names)
   if source.rows.is_empty() { fail :no_rows }
 
-  ranked = List.filled_by(source.columns.size, position => ranks.rank_column(source, position))
-  grown = List.filled_by(source.columns.size, position => {
+  ranked = parallel.filled_by(source.columns.size, position => ranks.rank_column(source, position))
+  grown = parallel.filled_by(source.columns.size, position => {
     turn = order.find(position) else panic("the order has every column")
     trees.grow(ranked, order[..turn], position, limits)
   })

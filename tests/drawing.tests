@@ -57,3 +57,11 @@ test "no rows can be asked for, and the rules still have to make sense" {
     :limit("cost", :below, 0.0),
   ]) fails RuleError.unknown_column("cost")
 }
+
+test "a longer draw starts with the rows of a shorter one, however they're batched" {
+  model = stays_model()
+  rules = [Rule.compare("end", :above, "start")]
+  longer = lookalike.draw(model, 300, rules).drawn
+  expect longer.rows.starts_with(lookalike.draw(model, each(1, 2, 100), rules).drawn.rows)
+  expect Set.of(lookalike.to_csv(longer).lines().map(line => copy line)).size > 280
+}
