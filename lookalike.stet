@@ -103,6 +103,8 @@ pub fn draw_up_to(
     }
   }
 
+  claim if rules.is_empty() and not options.ban_copies { succeeds and result.shortfall is none }
+
   (drawn, shortfall) = drawing.draw_rows(model, count, rules, options)
   Sample { drawn, comparison: comparisons.compare(model.source, drawn), shortfall }
 }

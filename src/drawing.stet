@@ -88,9 +88,12 @@ type Search = found(List<Value>) | gave_up(Map<Objection, Int>)
 
 fn draw_row(proposer: Proposer, banned: RowSet, max_tries: Tries, edit rng: Rng) -> Search {
   claim if result is :found(row) { may_return(row, proposer, banned) }
+  claim if proposer.rules.is_empty() and banned.is_empty() { result is :found(_) }
 
   var objections = Map<Objection, Int>()
-  for _ in 0..max_tries {
+  for tried in 0..max_tries {
+    invariant if proposer.rules.is_empty() and banned.is_empty() { tried == 0 }
+
     objection = match proposer.propose(edit rng) {
       :row(row) =>
         objection_to(row, proposer.model.source, proposer.rules, banned) else return :found(row)

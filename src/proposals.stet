@@ -33,6 +33,7 @@ pub fn Proposer.new(model: Model, rules: [Rule]) -> Proposer {
 // in the leaf that matches the row so far.
 pub fn Proposer.propose(self, edit rng: Rng) -> Proposal {
   claim if result is :row(row) { @model.source.supplies(row) }
+  claim if result is :stopped_by_rule(index) { index < @rules.size }
 
   source = @model.source
 

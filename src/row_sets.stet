@@ -9,6 +9,7 @@ pub type RowSet { keys: Set<List<CellKey>> }
 
 pub fn RowSet.new(rows: [List<Value>]) -> RowSet {
   claim every row in rows { result.contains(row) }
+  claim if rows.is_empty() { result.is_empty() }
 
   var keys = Set<List<CellKey>>()
   for row in rows { keys.put(row.map(value => key_of(value))) }
@@ -32,3 +33,5 @@ fn key_of(value: Value) -> CellKey {
 pub spec fn RowSet.contains(self, row: [Value]) -> Bool {
   @keys.has(row.map(value => key_of(value)))
 }
+
+pub spec fn RowSet.is_empty(self) -> Bool { @keys.is_empty() }

@@ -35,7 +35,7 @@ pub fn best_split(
   edit scorer: Scorer,
 ) -> Split? {
   claim if result is some(split) { split.yes.size >= min_leaf and split.no.size >= min_leaf }
-  claim if result is some(split) { split.yes.size + split.no.size == rows.size }
+  claim if result is some(split) { is_permutation(split.yes + split.no, rows) }
 
   targets = columns[target].ranks
   if rows.size / 2 < min_leaf or rows.all(row => targets[row] == targets[rows[0]]) { return none }
@@ -43,7 +43,8 @@ pub fn best_split(
   var best: Cut? = none
   for column in earlier {
     invariant if best is some(cut) {
-      cut.points.size == rows.size and min_leaf <= cut.at <= rows.size - min_leaf
+      is_permutation(cut.points.map(point => point.row), rows)
+        and min_leaf <= cut.at <= rows.size - min_leaf
     }
 
     points = line_up(columns[column], targets, rows)
@@ -63,7 +64,7 @@ pub fn best_split(
 // many subsets to try, so they go by their mean target, which puts those that behave alike
 // together.
 fn line_up(asked: RankedColumn, targets: [Size], rows: [Size]) -> List<Point> {
-  claim result.size == rows.size
+  claim is_permutation(result.map(point => point.row), rows)
 
   var points = rows.map(row => Point { row, asked: asked.ranks[row], target: targets[row] })
   points.sort_by_int(point => point.asked)

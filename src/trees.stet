@@ -23,6 +23,11 @@ pub type Tree { nodes: List<Node>, pub readonly min_leaf: LeafSize }
     if node is :leaf(rows) { rows.size >= @min_leaf }
   }
 
+  // Every walk from the root ends at a leaf.
+  claim every at, node in @nodes {
+    if node is :branch(_, _, yes, no) { at < yes < @nodes.size and at < no < @nodes.size }
+  }
+
 // Grows the tree for the target column, a level at a time, by asking about the earlier ones.
 pub fn grow(columns: [RankedColumn], earlier: [Size], target: Size, limits: TreeLimits) -> Tree {
   claim result.min_leaf == limits.min_leaf
@@ -67,6 +72,8 @@ pub fn Tree.matching_rows(self, ranks: [Size]) -> [Size] {
 
   var at: Size = 0
   loop {
+    decreases @nodes.size - at
+
     match @nodes[at] {
       :leaf(rows) => return rows
       :branch(column, question, yes, no) => at = if question.is_true_of(ranks[column]) {
