@@ -11,3 +11,15 @@
 3. No tree is split so that a leaf has fewer rows than my minimum.
 4. When I ban copies, no row that I get back equals a row of my table.
 5. I get as many rows as I asked for, or I'm told how many are missing.
+
+## Other rules
+- The order names every column exactly once. Drawn rows keep the source's layout, whatever the order.
+- A source with no rows is refused. One with fewer rows than the minimum is accepted, and each tree is then a single leaf.
+- Drawn rows may repeat each other, even when copies of the source are banned.
+- Categories and column names are compared exactly, with their case and spaces. 0 equals -0.
+- The same source, order, limits, rules and options give the same rows on any number of cores, and a longer draw starts with the rows of a shorter one.
+- A rule that names an unknown column, a column of the wrong kind or a limit of NaN is refused before anything is drawn. A rule may name a category that the source lacks.
+- A value that breaks a rule is drawn again from its leaf, from at most 20 donors in all, and then the row starts again. It starts again at once if the donor's own row breaks a rule on that column, so a rule that selects a part of the source gives rows that look like that part.
+- Drawing stops at the first row that runs out of tries, and the shortfall's reasons count only that row's tries.
+- If no rows were drawn, there's no comparison.
+- In CSV, spaces around a number are ignored, and a whole number that a 64-bit float would change is refused.
