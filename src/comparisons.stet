@@ -44,8 +44,11 @@ fn columns_text(columns: [ColumnComparison]) -> Text {
   unicode.format_table(lines, [:left, :right, :left, :left]).trim_end()
 }
 
+// A column of tiny numbers gets more places, or its mean would print as 0.00.
 fn summary_text(summary: Summary) -> Text {
-  "{summary.lowest} to {summary.highest}, mean {summary.mean.to_fixed(2)}"
+  largest = max(summary.lowest.abs(), summary.highest.abs())
+  places = if largest == 0.0 { 2 } else { (2.0 - largest.log10().floor()).to_int_clamped(2, 100) }
+  "{summary.lowest} to {summary.highest}, mean {summary.mean.to_fixed(places)}"
 }
 
 fn share_text(category: Str, share: F64) -> Text { "{(share * 100.0).to_fixed(0)}% {category}" }

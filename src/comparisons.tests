@@ -18,3 +18,10 @@ test "a comparison prints as two tables" {
     room, price     0.250        0.375
     """
 }
+
+test "the mean of tiny numbers keeps its digits" {
+  doses =
+    Table.new([tables.Column { name: "dose", kind: :number }], [[:number(0.001)], [:number(0.002)]])
+  expect compare(doses, doses) is some(comparison)
+    and "{comparison}".ends_with("0.001 to 0.002, mean 0.00150")
+}
