@@ -55,6 +55,7 @@ pub fn draw_rows(
   banned = RowSet.new(if options.ban_copies { model.source.rows } else { [] })
   var rows = List<List<Value>>()
   while rows.size < count {
+    decreases count - rows.size
     invariant every row in rows { may_return(row, proposer, banned) }
 
     // Batches start small, so that little work is wasted on rules that can't be met.
