@@ -35,7 +35,19 @@ pub fn Value.as_category(self) -> Str {
 
 // Each row has one value for each column, in the same order.
 pub type Table { pub readonly columns: List<Column>, pub readonly rows: List<List<Value>> }
-  claim every row in @rows { row.size == @columns.size }
+  claim @columns.size > 0 and @columns.all_distinct(column => column.name)
+  claim every row in @rows { is_row_of(@columns, row) }
+
+// Whether a row has a value for each column, which is a finite number in a column of numbers and a
+// category in a column of categories.
+pub spec fn is_row_of(columns: [Column], row: [Value]) -> Bool {
+  row.size == columns.size and every position, column in columns {
+    match column.kind {
+      :number => row[position] is :number(number) and number.is_finite()
+      :category => row[position] is :category(_)
+    }
+  }
+}
 
 // A `row` is an index into the rows, so it counts from 0.
 pub type TableError =
@@ -60,6 +72,12 @@ TableError is Shown {
 
 pub fn Table.new(take columns: List<Column>, take rows: List<List<Value>>) -> Table
     fails TableError {
+  claim never panics
+  claim succeeds
+    == (old columns.size > 0
+      and (old columns).all_distinct(column => column.name)
+      and every row in old rows { is_row_of(old columns, row) })
+
   claim if succeeds {
     identical(result.columns, old columns) and identical(result.rows, old rows)
   }
@@ -67,7 +85,12 @@ pub fn Table.new(take columns: List<Column>, take rows: List<List<Value>>) -> Ta
   if columns.is_empty() { fail :no_columns }
 
   var names = Set<Text>()
-  for column in columns {
+  for at, column in columns {
+    invariant columns[..at].all_distinct(earlier => earlier.name)
+    invariant every name: Text {
+      names.has(name) == any earlier in columns[..at] { earlier.name == name }
+    }
+
     if not names.add(column.name) { fail :repeated_column(column.name) }
   }
 
@@ -88,11 +111,17 @@ pub fn Table.position(self, name: Str) -> Size? {
 
 // Returns a whole column, which has to be of numbers.
 pub fn Table.numbers(self, position: Size) -> List<F64> {
+  require position < @columns.size and @columns[position].kind == :number
+  claim never panics
+
   @rows.map(row => row[position].as_number())
 }
 
 // Returns a whole column, which has to be of categories.
 pub fn Table.categories(self, position: Size) -> List<Str> {
+  require position < @columns.size and @columns[position].kind == :category
+  claim never panics
+
   @rows.map(row => row[position].as_category())
 }
 
