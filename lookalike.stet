@@ -92,6 +92,7 @@ pub fn draw_up_to(
   rules: [Rule] = [],
   options: DrawOptions = DrawOptions {},
 ) -> Sample fails RuleError {
+  claim succeeds == every rule in rules { rule.suits(model.source.columns) }
   claim if succeeds { keeps_promises(result.drawn, model.source, rules, options) }
   claim if succeeds {
     if result.shortfall is some(shortfall) {
@@ -118,7 +119,7 @@ pub spec fn keeps_promises(
 ) -> Bool {
   drawn.columns == source.columns
     and (every row in drawn.rows {
-      every rule in rules { rule.allows(source, row) }
+      every rule in rules { rule.is_met_by(source.columns, row) }
     })
     and (every row in drawn.rows { source.supplies(row) })
     and if options.ban_copies {

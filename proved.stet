@@ -1,7 +1,16 @@
-// This file is only here for its proof, which restates a promise in a caller's own terms, without
-// the helpers that the code and its other claims share.
+// This file is only here for its proofs, which restate the promises in a caller's own terms,
+// without the helpers that the code and its other claims share.
 
-import ./lookalike { DrawOptions, Model, Rule, Table }
+import ./lookalike { Column, DrawOptions, Model, Rule, Table, Value }
+
+// The columns of every table in this file.
+spec fn is_of_stays(model: Model) -> Bool {
+  model.source.columns is [start, end, room, booked]
+    and start == Column { name: "start", kind: :number }
+    and end == Column { name: "end", kind: :number }
+    and room == Column { name: "room", kind: :category }
+    and booked == Column { name: "booked", kind: :category }
+}
 
 // No stay ends before it starts, or on the same day.
 pub fn draw_stays(model: Model, count: Size, options: DrawOptions) -> Table {
@@ -13,4 +22,55 @@ pub fn draw_stays(model: Model, count: Size, options: DrawOptions) -> Table {
   }
 
   lookalike.draw_up_to(model, count, [Rule.compare("end", :above, "start")], options).drawn
+}
+
+// Every stay starts on day 1 or later, ends by day 31, and is in the room that was booked.
+pub fn draw_january(model: Model, count: Size, options: DrawOptions) -> Table {
+  proved require is_of_stays(model)
+  claim succeeds and every row in result.rows {
+    row is [:number(start), :number(end), :category(room), :category(booked)]
+      and start >= 1.0
+      and end <= 31.0
+      and room == booked
+  }
+
+  rules = [
+    Rule.limit("start", :at_least, 1.0),
+    Rule.limit("end", :at_most, 31.0),
+    Rule.compare("room", :equals, "booked"),
+  ]
+
+  lookalike.draw_up_to(model, count, rules, options).drawn
+}
+
+// Nobody gets the attic, and whoever booked a suite gets a suite or the penthouse.
+pub fn draw_upgrades(model: Model, count: Size, options: DrawOptions) -> Table {
+  proved require is_of_stays(model)
+  claim succeeds and every row in result.rows {
+    row is [_, _, :category(room), :category(booked)]
+      and room != "attic"
+      and (booked != "suite" or room == "suite" or room == "penthouse")
+  }
+
+  rules = [
+    Rule.none_of("room", ["attic"]),
+    Rule.when(:one_of("booked", ["suite"]), :one_of("room", ["suite", "penthouse"])),
+  ]
+
+  lookalike.draw_up_to(model, count, rules, options).drawn
+}
+
+// No stay is longer than a week. The prover only considers the custom functions that a program
+// stores, so without this one, no claim would cover a custom rule.
+pub fn draw_short_stays(model: Model, count: Size, options: DrawOptions) -> Table {
+  proved require is_of_stays(model)
+  claim succeeds and every row in result.rows {
+    row is [:number(start), :number(end), _, _] and end - start <= 7.0
+  }
+
+  lookalike.draw_up_to(model, count, [Rule.custom(["end", "start"], is_short)], options).drawn
+}
+
+fn is_short(days: [Value]) -> Bool {
+  days is [:number(end), :number(start)] and end - start <= 7.0
 }

@@ -109,11 +109,13 @@ fn draw_row(proposer: Proposer, banned: RowSet, max_tries: Tries, edit rng: Rng)
 
 // Every rule is tested here on the finished row, whatever was tested while it was being built.
 fn objection_to(row: [Value], source: Table, rules: [Rule], banned: RowSet) -> Objection? {
+  proved require tables.is_row_of(source.columns, row)
+  proved require every rule in rules { rule.suits(source.columns) }
   claim (result is none)
-    == (not banned.contains(row) and every rule in rules { rule.allows(source, row) })
+    == (not banned.contains(row) and every rule in rules { rule.is_met_by(source.columns, row) })
 
   for index, rule in rules {
-    if not rule.allows(source, row) { return :broke_rule(index) }
+    if not rule.accepts(source, row) { return :broke_rule(index) }
   }
 
   if banned.has(row) { :copied_source } else { none }
@@ -122,5 +124,5 @@ fn objection_to(row: [Value], source: Table, rules: [Rule], banned: RowSet) -> O
 spec fn may_return(row: [Value], proposer: Proposer, banned: RowSet) -> Bool {
   proposer.model.source.supplies(row)
     and not banned.contains(row)
-    and every rule in proposer.rules { rule.allows(proposer.model.source, row) }
+    and every rule in proposer.rules { rule.is_met_by(proposer.model.source.columns, row) }
 }

@@ -15,10 +15,13 @@ pub type Proposer {
   // For each column, the indexes of the rules that can first be tested once it's drawn.
   due: List<List<Size>>,
 }
+  claim every rule in @rules { rule.suits(@model.source.columns) }
 
 pub type Proposal = row(List<Value>) | stopped_by_rule(Size)
 
 pub fn Proposer.new(model: Model, rules: [Rule]) -> Proposer {
+  proved require every rule in rules { rule.suits(model.source.columns) }
+
   columns = model.source.columns
   var due = List.filled(columns.size, List<Size>())
   for index, rule in rules {
@@ -60,5 +63,7 @@ pub fn Proposer.propose(self, edit rng: Rng) -> Proposal {
 
 // Returns the first rule that's due at this column, and that the row breaks.
 fn Proposer.broken_rule(self, position: Size, row: [Value]) -> Size? {
-  @due[position].first_where(index => not @rules[index].allows(@model.source, row))
+  proved require tables.is_row_of(@model.source.columns, row)
+
+  @due[position].first_where(index => not @rules[index].accepts(@model.source, row))
 }

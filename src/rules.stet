@@ -1,6 +1,8 @@
 // The user's rules, and what it means for a row to pass one.
 
-import ./tables { Kind, Table, Value }
+part rule_meanings
+
+import ./tables { Column, Kind, Table, Value }
 
 pub type Relation = below | at_most | equals | differs_from | at_least | above
 
@@ -34,6 +36,9 @@ RuleError is Shown {
 
 // Fails if the rule makes no sense for this table's columns.
 internal fn Rule.validate(self, source: Table) fails RuleError {
+  claim succeeds == @suits(source.columns)
+  claim never panics except ["deep recursion"]
+
   match self {
     :compare(left, relation, right) => {
       kind = if relation is :equals | :differs_from { kind_of(source, left) } else { Kind.number }
@@ -72,8 +77,20 @@ internal fn Rule.reads(self, name: Str) -> Bool {
   }
 }
 
-// Whether a row with this table's columns passes the rule, which has to be valid for the table.
+// Whether a row passes the rule. It panics unless both of them suit this table's columns.
 pub fn Rule.allows(self, source: Table, row: [Value]) -> Bool {
+  claim result == @is_met_by(source.columns, row)
+
+  @validate(source) catch e { panic("{e}") }
+  if not source.fits(row) { panic("the row doesn't fit the table's columns") }
+  @accepts(source, row)
+}
+
+// Like `allows`, for a rule and a row that are already known to suit the table.
+internal fn Rule.accepts(self, source: Table, row: [Value]) -> Bool {
+  proved require @suits(source.columns) and tables.is_row_of(source.columns, row)
+  claim result == @is_met_by(source.columns, row)
+
   match self {
     :compare(left, relation, right) =>
       relation.holds(cell(source, row, left), cell(source, row, right))
@@ -81,7 +98,7 @@ pub fn Rule.allows(self, source: Table, row: [Value]) -> Bool {
     :one_of(column, categories) => categories.has(cell(source, row, column).as_category())
     :none_of(column, categories) => not categories.has(cell(source, row, column).as_category())
     :when(condition, consequence) =>
-      not condition.allows(source, row) or consequence.allows(source, row)
+      not condition.accepts(source, row) or consequence.accepts(source, row)
     :custom(columns, passes) => passes(columns.map(column => copy cell(source, row, column)))
   }
 }

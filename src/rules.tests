@@ -77,3 +77,9 @@ test "a rule that doesn't suit the table is refused" {
   expect allows_trip(:when(good, bad)) fails RuleError.wrong_kind("end", :category)
   expect allows_trip(:when(bad, good)) fails RuleError.wrong_kind("end", :category)
 }
+
+test "a refusal names the column at fault" {
+  expect "{RuleError.unknown_column("via")}" == "a rule names via, which isn't a column"
+  expect "{RuleError.wrong_kind("from", :number)}" == "a rule needs from to be a number"
+  expect "{RuleError.nan_limit("end")}" == "a rule compares end with NaN"
+}

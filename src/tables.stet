@@ -104,6 +104,12 @@ pub fn Table.new(take columns: List<Column>, take rows: List<List<Value>>) -> Ta
   Table { columns, rows }
 }
 
+internal fn Table.fits(self, row: [Value]) -> Bool {
+  claim result == is_row_of(@columns, row)
+
+  row.size == @columns.size and every at in 0..row.size { row[at].fits(@columns[at].kind) }
+}
+
 // Returns where the column with this name is in each row.
 pub fn Table.position(self, name: Str) -> Size? {
   @columns.find_where(column => column.name == name)
