@@ -1,13 +1,37 @@
 // The trees see each value as its rank in its column. So a column's unit doesn't matter, and one
 // huge outlier can't take over a tree or overflow its sums.
 
-import ./tables { Kind, Table }
+import ./tables { Kind, Table, Value }
 
-// There's a rank for each row, from 0 up to but not including the number of rows. Two rows have the
-// same rank exactly when their values are equal. Categories are ranked by their spelling.
+// There's a rank for each row. Categories are ranked by their spelling.
 pub data RankedColumn { kind: Kind, ranks: List<Size> }
 
+// Whether there's a rank for each of this many rows, and each is below that number.
+pub spec fn RankedColumn.has_rows(self, row_count: Int) -> Bool {
+  @ranks.size == row_count and every rank in @ranks { rank < row_count }
+}
+
+// Whether two rows have the same rank exactly when their values are equal, and a lower number has
+// a lower rank.
+pub spec fn RankedColumn.stands_for(self, source: Table, position: Int) -> Bool {
+  0 <= position < source.columns.size
+    and @kind == source.columns[position].kind
+    and @has_rows(source.rows.size)
+    and every i, first in source.rows {
+      every j, second in source.rows {
+        (@ranks[i] == @ranks[j]) == (first[position] == second[position])
+          and if first[position] is :number(a) and second[position] is :number(b) {
+            (@ranks[i] < @ranks[j]) == (a < b)
+          }
+      }
+    }
+}
+
 pub fn rank_column(source: Table, position: Size) -> RankedColumn {
+  require position < source.columns.size
+  claim result.stands_for(source, position)
+  claim never panics
+
   kind = source.columns[position].kind
   ranks = match kind {
     :number => middle_ranks(source.numbers(position))
@@ -19,11 +43,51 @@ pub fn rank_column(source: Table, position: Size) -> RankedColumn {
 
 // Equal values share the middle of the places that they'd have in sorted order.
 fn middle_ranks<T: Ordered + Copy>(values: [T]) -> List<Size> {
+  proved require every value in values { value == value }  // There's no NaN.
+  claim result.size == values.size and every rank in result { rank < values.size }
+  claim every i, a in values {
+    every j, b in values { (result[i] < result[j]) == (a < b) }
+  }
+
   sorted_rows = values.sorted_indexes((a, b) => a < b)
+  prove every i in 0..values.size {
+    every j in 0..i { values[sorted_rows[j]] <= values[sorted_rows[i]] }
+  }
+
   var ranks = List.filled(values.size, Size(0)), lower = 0
-  for tied in sorted_rows.chunks_by(row => values[row]) {
-    for row in tied { ranks[row] = lower + tied.size / 2 }
-    lower += tied.size
+  while lower < values.size {
+    invariant 0 <= lower <= values.size and ranks.size == values.size
+    invariant every i in 0..lower { ranks[sorted_rows[i]] < lower }
+    invariant every i in 0..lower {
+      every j in lower..values.size { values[sorted_rows[i]] < values[sorted_rows[j]] }
+    }
+
+    invariant every i in 0..lower {
+      every j in 0..lower {
+        (ranks[sorted_rows[i]] < ranks[sorted_rows[j]])
+          == (values[sorted_rows[i]] < values[sorted_rows[j]])
+      }
+    }
+
+    value = values[sorted_rows[lower]]
+    var upper = lower + 1
+    while upper < values.size and values[sorted_rows[upper]] == value {
+      invariant lower < upper <= values.size
+      invariant every i in lower..upper { values[sorted_rows[i]] == value }
+
+      upper += 1
+    }
+
+    spec before = ranks
+    for at in lower..upper {
+      invariant ranks.size == values.size
+      invariant every i in 0..lower { ranks[sorted_rows[i]] == before[sorted_rows[i]] }
+      invariant every i in lower..at { ranks[sorted_rows[i]] == (lower + upper) / 2 }
+
+      ranks[sorted_rows[at]] = (lower + upper) / 2
+    }
+
+    lower = upper
   }
 
   ranks
