@@ -16,11 +16,46 @@ pub fn Question.is_true_of(self, rank: Size) -> Bool {
 // `yes` and `no` are the indexes of the source rows that give each answer.
 pub data Split { column: Size, question: Question, yes: List<Size>, no: List<Size> }
 
+// Whether each row is on the side that its own answer to the question puts it.
+pub spec fn Split.follows_answers(self, ranks: [Size]) -> Bool {
+  (every row in @yes { row < ranks.size and @question.is_true_of(ranks[row]) })
+    and every row in @no { row < ranks.size and not @question.is_true_of(ranks[row]) }
+}
+
 // A source row, with its ranks in the column that's asked about and the one that's being learned.
 data Point { row: Size, asked: Size, target: Size }
 
 // Divides the points into the first `at` and the rest.
 data Cut { column: Size, points: List<Point>, at: Size, purity: F64 }
+
+// Whether the points carry this column's ranks, and the cut parts no two that have the same one.
+// For numbers, it also has all the lower ones on its first side.
+spec fn Cut.is_clean(self, asked: RankedColumn) -> Bool {
+  0 < @at < @points.size
+    and is_lined_up(@points, asked)
+    and @points[@at - 1].asked != @points[@at].asked
+}
+
+// Whether the points carry this column's ranks, with equal ones together and numbers in order.
+spec fn is_lined_up(points: [Point], asked: RankedColumn) -> Bool {
+  (every point in points {
+    point.row < asked.ranks.size and point.asked == asked.ranks[point.row]
+  })
+    and match asked.kind {
+      :number => points.sorted((a, b) => a.asked < b.asked)
+      :category => is_grouped(points)
+    }
+}
+
+spec fn is_grouped(points: [Point]) -> Bool {
+  every last in 0..points.size {
+    every first in 0..last {
+      if points[first].asked == points[last].asked {
+        every between in first..last { points[between].asked == points[last].asked }
+      }
+    }
+  }
+}
 
 // Returns none if the rows already agree on the target, or no cut leaves enough on both sides.
 //
@@ -34,6 +69,16 @@ pub fn best_split(
   min_leaf: Size,
   edit scorer: Scorer,
 ) -> Split? {
+  spec row_count = (old scorer).row_count()
+  proved require target < columns.size and every column in earlier { column < columns.size }
+  proved require every column in columns { column.has_rows(row_count) }
+  proved require rows.size <= row_count and every row in rows { row < row_count }
+  claim never panics
+  claim scorer.row_count() == row_count
+  claim if result is some(split) {
+    earlier.has(split.column) and split.follows_answers(columns[split.column].ranks)
+  }
+
   claim if result is some(split) { split.yes.size >= min_leaf and split.no.size >= min_leaf }
   claim if result is some(split) { is_permutation(split.yes + split.no, rows) }
 
@@ -42,8 +87,11 @@ pub fn best_split(
 
   var best: Cut? = none
   for column in earlier {
+    invariant scorer.row_count() == row_count
     invariant if best is some(cut) {
       is_permutation(cut.points.map(point => point.row), rows)
+        and earlier.has(cut.column)
+        and cut.is_clean(columns[cut.column])
         and min_leaf <= cut.at <= rows.size - min_leaf
     }
 
@@ -54,7 +102,8 @@ pub fn best_split(
   }
 
   cut = try best
-  match columns[cut.column].kind {
+  asked = columns[cut.column]
+  match asked.kind {
     :number => split_numbers(cut)
     :category => split_categories(cut)
   }
@@ -64,9 +113,14 @@ pub fn best_split(
 // many subsets to try, so they go by their mean target, which puts those that behave alike
 // together.
 fn line_up(asked: RankedColumn, targets: [Size], rows: [Size]) -> List<Point> {
+  proved require every row in rows { row < asked.ranks.size and row < targets.size }
   claim is_permutation(result.map(point => point.row), rows)
+  claim is_lined_up(result, asked)
+  claim every point in result { point.target == targets[point.row] }
+  claim never panics
 
   var points = rows.map(row => Point { row, asked: asked.ranks[row], target: targets[row] })
+  spec unsorted = points
   points.sort_by_int(point => point.asked)
   if asked.kind == :category {
     places = places_by_mean(points)
@@ -75,23 +129,57 @@ fn line_up(asked: RankedColumn, targets: [Size], rows: [Size]) -> List<Point> {
     )
   }
 
+  proof permutation_map(points, unsorted, point => point.row)
+  prove identical(unsorted.map(point => point.row), rows)
   points
 }
 
 // Lists the categories of points that are sorted by category, with the lowest mean target first.
 fn places_by_mean(points: [Point]) -> Set<Size> {
+  claim every point in points { result.has(point.asked) }
+
   var means = points.chunks_by(point => point.asked).map(group => {
     (group.sum(point => F64(point.target)) / F64(group.size), group[0].asked)
   })
 
+  proof every_category_has_a_group(points)
+  prove every point in points {
+    any mean in means { mean.1 == point.asked }
+  }
+
   means.sort()
+  prove every point in points {
+    any mean in means { mean.1 == point.asked }
+  }
+
   Set.of(means.map(((_, category)) => category))
+}
+
+proof fn every_category_has_a_group(points: [Point]) {
+  decreases points.size
+  claim every point in points {
+    any group in points.chunks_by(other => other.asked) { group[0].asked == point.asked }
+  }
+
+  if points.size > 0 {
+    spec groups = points.chunks_by(other => other.asked)
+    spec rest = points[groups[0].size..]
+    every_category_has_a_group(rest)
+    prove identical(groups, [points[..groups[0].size]] + rest.chunks_by(other => other.asked))
+    prove every at in 0..groups[0].size { points[at].asked == groups[0][0].asked }
+  }
 }
 
 // Returns where to cut, and the purity that results. A tie goes to the more even cut, which keeps
 // the tree shallow.
 fn best_cut(points: [Point], min_leaf: Size, edit scorer: Scorer) -> (Size, F64)? {
+  proved require points.size <= scorer.row_count()
+  proved require every point in points { point.target < scorer.row_count() }
+  claim scorer.row_count() == (old scorer).row_count()
   claim if result is some((at, _)) { min_leaf <= at <= points.size - min_leaf }
+  claim if result is some((at, _)) {
+    0 < at < points.size and points[at - 1].asked != points[at].asked
+  }
 
   var targets = points.map(point => point.target)
   from_start = scorer.running_purity(targets)
@@ -115,6 +203,8 @@ fn best_cut(points: [Point], min_leaf: Size, edit scorer: Scorer) -> (Size, F64)
 
 // A drawn row may have a number that's between the two sides, and then goes to the nearer one.
 fn split_numbers(cut: Cut) -> Split {
+  proved require 0 < cut.at < cut.points.size
+
   Cut { column, points, at, .. } = cut
   limit = (points[at - 1].asked + points[at].asked) / 2
   Split { column, question: :at_most(limit), yes: rows_of(points[..at]), no: rows_of(points[at..]) }
@@ -123,6 +213,8 @@ fn split_numbers(cut: Cut) -> Split {
 // A drawn row may have a category that's on neither side. The question names those of the smaller
 // side, so that such a row goes with the majority.
 fn split_categories(cut: Cut) -> Split {
+  proved require cut.at < cut.points.size
+
   Cut { column, points, at, .. } = cut
   (fewer, more) = if at <= points.size / 2 {
     (points[..at], points[at..])
