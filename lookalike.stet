@@ -56,7 +56,16 @@ pub data Sample {
 // source's columns once.
 pub fn learn(take source: Table, order: [Text], limits: TreeLimits = TreeLimits {}) -> Model
     fails LearnError {
-  claim if succeeds { identical(result.source, old source) }
+  claim never panics
+  claim succeeds
+    == ((old source).rows.size > 0 and models.names_each_column_once(old source, order))
+  claim if succeeds {
+    identical(result.source, old source) and result.min_leaf == limits.min_leaf
+  }
+
+  claim if succeeds {
+    result.order.map(position => result.source.columns[position].name) == order
+  }
 
   // A tree that was split has no leaf below the minimum size.
   claim if succeeds {

@@ -44,6 +44,8 @@ pub fn Proposer.propose(self, edit rng: Rng) -> Proposal {
   var row = copy source.rows[0]
   var row_ranks = List.filled(row.size, Size(0))
   for position in @model.order {
+    invariant row_ranks.size == source.columns.size
+
     donors = @model.donors(position, row_ranks)
     for tried in 1..=donors_per_cell {
       donor = rng.choice(donors) else panic("no leaf is empty")

@@ -81,3 +81,53 @@ proof fn split_keeps_sorting(
     walk_after_split(before, after, at, split, 0, ranks_of(columns, row))
   }
 }
+
+proof fn walk_ends_at_leaf(tree: Tree, start: Int, ranks: [Size]) {
+  require 0 <= start < tree.nodes.size
+  decreases tree.nodes.size - start
+  claim tree.nodes.get(walk(tree.nodes, start, ranks)) is some(:leaf(_))
+
+  if tree.nodes[start] is :branch(_, _, yes, no) {
+    walk_ends_at_leaf(tree, yes, ranks)
+    walk_ends_at_leaf(tree, no, ranks)
+  }
+}
+
+// Whatever its ranks, a row is led to a full leaf, which has the source rows that are led there
+// too.
+pub proof fn leaf_is_sound(tree: Tree, columns: [RankedColumn], row_count: Int, ranks: [Size]) {
+  require tree.sorts(columns, row_count)
+
+  spec leaf = tree.leaf_for(ranks)
+  claim leaf.size >= min(tree.min_leaf, row_count) and leaf.all_distinct(row => row)
+  claim every row in leaf {
+    row < row_count and tree.leaf_for(ranks_of(columns, row)) == leaf
+  }
+
+  claim every row in 0..row_count {
+    if tree.leaf_for(ranks_of(columns, row)) == leaf {
+      any own in leaf { own == row }
+    }
+  }
+
+  walk_ends_at_leaf(tree, 0, ranks)
+}
+
+pub proof fn other_ranks_are_ignored(tree: Tree, asked: [Size], a: [Size], b: [Size]) {
+  require tree.asks_only(asked) and every column in asked { a.get(column) == b.get(column) }
+  claim tree.leaf_for(a) == tree.leaf_for(b)
+
+  walks_agree(tree, asked, 0, a, b)
+}
+
+proof fn walks_agree(tree: Tree, asked: [Size], start: Int, a: [Size], b: [Size]) {
+  require tree.asks_only(asked) and every column in asked { a.get(column) == b.get(column) }
+  require 0 <= start < tree.nodes.size
+  decreases tree.nodes.size - start
+  claim walk(tree.nodes, start, a) == walk(tree.nodes, start, b)
+
+  if tree.nodes[start] is :branch(_, _, yes, no) {
+    walks_agree(tree, asked, yes, a, b)
+    walks_agree(tree, asked, no, a, b)
+  }
+}

@@ -42,6 +42,12 @@ pub spec fn Tree.asks_only(self, columns: [Size]) -> Bool {
   }
 }
 
+pub spec fn Tree.asks_below(self, column_count: Int) -> Bool {
+  every node in @nodes {
+    if node is :branch(column, _, _, _) { column < column_count }
+  }
+}
+
 // Whether each leaf holds just the source rows that are led to it, once each, and enough of them.
 pub spec fn Tree.sorts(self, columns: [RankedColumn], row_count: Int) -> Bool {
   (every at, node in @nodes {
@@ -137,10 +143,7 @@ fn Tree.split_leaf(edit self, at: Size, take split: splits.Split) {
 // ranks of the earlier columns are read.
 pub fn Tree.matching_rows(self, ranks: [Size]) -> [Size] {
   from self
-  proved require every node in @nodes {
-    if node is :branch(column, _, _, _) { column < ranks.size }
-  }
-
+  proved require @asks_below(ranks.size)
   claim result == @leaf_for(ranks)
   claim never panics
 
