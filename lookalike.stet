@@ -88,6 +88,9 @@ pub fn draw(
 ) -> Sample fails RuleError | Shortfall {
   claim if succeeds { result.drawn.rows.size == count and result.shortfall is none }
   claim if succeeds { keeps_promises(result.drawn, model.source, rules, options) }
+  claim if succeeds {
+    every row in result.drawn.rows { model.can_give(row) }
+  }
 
   sample = draw_up_to(model, count, rules, options)
   if sample.shortfall is some(shortfall) { fail shortfall }
@@ -103,6 +106,10 @@ pub fn draw_up_to(
 ) -> Sample fails RuleError {
   claim succeeds == every rule in rules { rule.suits(model.source.columns) }
   claim if succeeds { keeps_promises(result.drawn, model.source, rules, options) }
+  claim if succeeds {
+    every row in result.drawn.rows { model.can_give(row) }
+  }
+
   claim if succeeds {
     if result.shortfall is some(shortfall) {
       shortfall.requested == count

@@ -1,7 +1,7 @@
 // This file is only here for its proofs, which restate the promises in a caller's own terms,
 // without the helpers that the code and its other claims share.
 
-import ./lookalike { Column, DrawOptions, Model, Rule, Table, Value }
+import ./lookalike { Column, DrawOptions, Model, Rule, Table, TreeLimits, Value }
 
 // The columns of every table in this file.
 spec fn is_of_stays(model: Model) -> Bool {
@@ -73,4 +73,31 @@ pub fn draw_short_stays(model: Model, count: Size, options: DrawOptions) -> Tabl
 
 fn is_short(days: [Value]) -> Bool {
   days is [:number(end), :number(start)] and end - start <= 7.0
+}
+
+// Each value of a drawn row comes from the leaf that matches the row, and that leaf has at least
+// `min_leaf` different source rows, unless the whole source has fewer.
+pub fn learn_and_draw(
+  source: Table,
+  order: [Text],
+  limits: TreeLimits,
+  count: Size,
+  rules: [Rule],
+  options: DrawOptions,
+) -> (Model, Table) {
+  claim if succeeds {
+    every row in result.1.rows {
+      every position, value in row {
+        spec donors = result.0.matching_leaf(position, row)
+        donors.size >= min(limits.min_leaf, source.rows.size)
+          and donors.all_distinct(donor => donor)
+          and (every donor in donors { donor < source.rows.size })
+          and any donor in donors { identical(source.rows[donor][position], value) }
+      }
+    }
+  }
+
+  model = lookalike.learn(source, order, limits)
+  drawn = lookalike.draw_up_to(model, count, rules, options).drawn
+  (model, drawn)
 }

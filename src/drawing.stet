@@ -49,6 +49,10 @@ pub fn draw_rows(
   rules: [Rule],
   options: DrawOptions,
 ) -> (Table, Shortfall?) fails RuleError {
+  claim if succeeds {
+    every row in result.0.rows { model.can_give(row) }
+  }
+
   for rule in rules { rule.validate(model.source) }
 
   proposer = Proposer.new(model, rules)
@@ -122,7 +126,7 @@ fn objection_to(row: [Value], source: Table, rules: [Rule], banned: RowSet) -> O
 }
 
 spec fn may_return(row: [Value], proposer: Proposer, banned: RowSet) -> Bool {
-  proposer.model.source.supplies(row)
+  proposer.model.can_give(row)
     and not banned.contains(row)
     and every rule in proposer.rules { rule.is_met_by(proposer.model.source.columns, row) }
 }

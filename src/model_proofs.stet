@@ -2,22 +2,6 @@
 
 part of models
 
-// A leaf has at least the minimum number of different source rows, or else the whole source.
-pub proof fn leaves_are_large(model: Model, position: Size, row: [Value]) {
-  require position < model.source.columns.size
-
-  spec leaf = model.matching_leaf(position, row)
-  claim leaf.size >= min(model.min_leaf, model.source.rows.size)
-  claim leaf.all_distinct(donor => donor) and every donor in leaf { donor < model.source.rows.size }
-
-  trees.leaf_is_sound(
-    model.trees[position],
-    model.ranked,
-    model.source.rows.size,
-    ranks_in(model, row),
-  )
-}
-
 // A source row is in a leaf exactly when its own values lead there.
 pub proof fn leaves_hold_their_matches(model: Model, position: Size, row: [Value], donor: Size) {
   require position < model.source.columns.size and donor < model.source.rows.size
@@ -72,6 +56,61 @@ internal proof fn earlier_ranks_find_the_leaf(
     row_ranks,
     ranks_in(model, row),
   )
+}
+
+// Taking the next column's value from a donor leaves the earlier columns as they were.
+internal proof fn donor_extends_row(
+  model: Model,
+  turn: Size,
+  before: [Value],
+  donor: Size,
+  after: [Value],
+) {
+  require turn < model.order.size and model.can_begin(before, turn)
+
+  spec position = model.order[turn]
+
+  require donor < model.source.rows.size
+  require any listed in model.matching_leaf(position, before) { listed == donor }
+  require identical(after, before.with_item_at(position, model.source.rows[donor][position]))
+
+  claim model.can_begin(after, turn + 1)
+  claim model.matching_leaf(position, after) == model.matching_leaf(position, before)
+
+  prove every earlier in 0..=turn {
+    model.matching_leaf(model.order[earlier], after)
+      == model.matching_leaf(model.order[earlier], before)
+  } by {
+    later_columns_are_ignored(model, earlier, after, before)
+  }
+}
+
+// A row that's been begun, with its other columns filled in from the first donor of each leaf.
+internal spec fn Model.finished(self, row: [Value], turns: Int) -> [Value] {
+  decreases max(@order.size - turns, 0)
+
+  position = @order.get(turns) else return row
+  own = @source.rows.get(@matching_leaf(position, row).get(0) else 0) else return row
+  if position >= row.size { return row }
+  @finished(row.with_item_at(position, own[position]), turns + 1)
+}
+
+// No leaf is empty, so every row that's been begun can be finished.
+internal proof fn begun_row_can_be_finished(model: Model, row: [Value], turns: Size) {
+  require model.can_begin(row, turns)
+  decreases model.order.size - turns
+
+  spec whole = model.finished(row, turns)
+  claim model.can_give(whole)
+  claim every turn in 0..turns { identical(whole[model.order[turn]], row[model.order[turn]]) }
+
+  if turns < model.order.size {
+    spec position = model.order[turns]
+    spec donor = model.matching_leaf(position, row)[0]
+    spec longer = row.with_item_at(position, model.source.rows[donor][position])
+    donor_extends_row(model, turns, row, donor, longer)
+    begun_row_can_be_finished(model, longer, turns + 1)
+  }
 }
 
 proof fn rank_is_the_rows_own(model: Model, row: Int, position: Int) {

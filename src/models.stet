@@ -39,9 +39,38 @@ pub spec fn is_order_of(source: Table, order: [Size]) -> Bool {
 }
 
 // The indexes of the source rows in the leaf that a row's values lead to, in the tree for the
-// column at this position. model_proofs.stet says what's true of it.
+// column at this position. model_proofs.stet says which rows those are.
 pub spec fn Model.matching_leaf(self, position: Int, row: [Value]) -> [Size] {
+  // A leaf has at least the minimum number of different source rows, or else the whole source.
+  claim if 0 <= position < @source.columns.size { result.size >= min(@min_leaf, @source.rows.size) }
+  claim result.all_distinct(donor => donor) and every donor in result { donor < @source.rows.size }
+
+  if @trees.get(position) is some(tree) {
+    proof trees.leaf_is_sound(tree, @ranked, @source.rows.size, ranks_in(self, row))
+  }
+
   @leaf_for_ranks(position, ranks_in(self, row))
+}
+
+// Whether the row's value at this position comes from a source row in the leaf that matches it.
+pub spec fn Model.has_donor(self, position: Int, row: [Value]) -> Bool {
+  0 <= position < row.size and any donor in @matching_leaf(position, row) {
+    @source.rows.get(donor) is some(own)
+      and position < own.size
+      and identical(own[position], row[position])
+  }
+}
+
+// Whether the trees can give this row, because each of its values has a donor.
+pub spec fn Model.can_give(self, row: [Value]) -> Bool {
+  @source.supplies(row) and every position in 0..row.size { @has_donor(position, row) }
+}
+
+// Whether the trees can give the first `turns` columns of this row, in the model's order.
+pub spec fn Model.can_begin(self, row: [Value], turns: Int) -> Bool {
+  0 <= turns <= @order.size
+    and @source.supplies(row)
+    and every turn in 0..turns { @has_donor(@order[turn], row) }
 }
 
 pub spec fn Model.leaf_for_ranks(self, position: Int, row_ranks: [Size]) -> [Size] {

@@ -16,6 +16,21 @@ pub type Proposer {
   due: List<List<Size>>,
 }
   claim every rule in @rules { rule.suits(@model.source.columns) }
+  claim @due.size == @model.source.columns.size
+
+  // No rule is tested on a column that hasn't been drawn yet.
+  claim every turn, position in @model.order {
+    position < @due.size and every index in @due[position] {
+      index < @rules.size and is_testable(@rules[index], @model, turn + 1)
+    }
+  }
+
+// Whether the rule looks only at the first `turns` columns in the model's order.
+spec fn is_testable(rule: Rule, model: Model, turns: Int) -> Bool {
+  every turn, position in model.order {
+    turn < turns or not rule.mentions(model.source.columns[position].name)
+  }
+}
 
 pub type Proposal = row(List<Value>) | stopped_by_rule(Size)
 
@@ -25,6 +40,13 @@ pub fn Proposer.new(model: Model, rules: [Rule]) -> Proposer {
   columns = model.source.columns
   var due = List.filled(columns.size, List<Size>())
   for index, rule in rules {
+    invariant due.size == columns.size
+    invariant every turn, position in model.order {
+      every listed in due[position] {
+        listed < rules.size and is_testable(rules[listed], model, turn + 1)
+      }
+    }
+
     last = model.order.last_where(position => rule.reads(columns[position].name)) else continue
     due[last].push(index)
   }
@@ -35,23 +57,34 @@ pub fn Proposer.new(model: Model, rules: [Rule]) -> Proposer {
 // Fills in a row in the model's order. Each value comes from a donor, which is a random source row
 // in the leaf that matches the row so far.
 pub fn Proposer.propose(self, edit rng: Rng) -> Proposal {
-  claim if result is :row(row) { @model.source.supplies(row) }
-  claim if result is :stopped_by_rule(index) { index < @rules.size }
+  claim if result is :row(row) { @model.can_give(row) }
+  claim if result is :stopped_by_rule(index) {
+    index < @rules.size and can_break(@model, @rules[index])
+  }
 
   source = @model.source
 
   // The first source row only gives this its shape. Every value is replaced before it's read.
   var row = copy source.rows[0]
   var row_ranks = List.filled(row.size, Size(0))
-  for position in @model.order {
-    invariant row_ranks.size == source.columns.size
+  for turn, position in @model.order {
+    invariant @model.can_begin(row, turn) and are_ranks_of(row_ranks, row, @model, turn)
 
+    proof models.earlier_ranks_find_the_leaf(@model, turn, row, row_ranks)
     donors = @model.donors(position, row_ranks)
     for tried in 1..=donors_per_cell {
+      invariant tried <= donors_per_cell
+      invariant @model.can_begin(row, turn) and are_ranks_of(row_ranks, row, @model, turn)
+      invariant donors == @model.matching_leaf(position, row)
+
       donor = rng.choice(donors) else panic("no leaf is empty")
+      spec before = row
       row[position] = source.rows[donor][position]
       row_ranks[position] = @model.rank(donor, position)
+      proof models.donor_extends_row(@model, turn, before, donor, row)
+      prove are_ranks_of(row_ranks, row, @model, turn + 1)
       broken = @broken_rule(position, row) else break
+      proof broken_early_is_broken(@model, @rules[broken], row, turn + 1)
 
       // If the donor's own row breaks a rule too, the rules are selecting a part of the source.
       // Then the whole row has to go, so that its earlier columns also come to look like that part.
@@ -65,7 +98,37 @@ pub fn Proposer.propose(self, edit rng: Rng) -> Proposal {
 
 // Returns the first rule that's due at this column, and that the row breaks.
 fn Proposer.broken_rule(self, position: Size, row: [Value]) -> Size? {
-  proved require tables.is_row_of(@model.source.columns, row)
+  proved require position < @due.size and tables.is_row_of(@model.source.columns, row)
+  claim if result is some(index) {
+    index < @rules.size
+      and @due[position].has(index)
+      and not @rules[index].is_met_by(@model.source.columns, row)
+  }
 
   @due[position].first_where(index => not @rules[index].accepts(@model.source, row))
+}
+
+// Whether the trees can give a row that breaks the rule.
+pub spec fn can_break(model: Model, rule: Rule) -> Bool {
+  any row: List<Value> {
+    model.can_give(row) and not rule.is_met_by(model.source.columns, row)
+  }
+}
+
+// Whether the ranks are those of the row's first `turns` columns in the model's order.
+spec fn are_ranks_of(row_ranks: [Size], row: [Value], model: Model, turns: Int) -> Bool {
+  row_ranks.size == row.size and every turn, position in model.order {
+    position < row.size
+      and (turn >= turns or row_ranks[position] == model.rank_of(position, row[position]))
+  }
+}
+
+// A rule that stops a row part way would also be broken by the finished row.
+proof fn broken_early_is_broken(model: Model, rule: Rule, row: [Value], turns: Size) {
+  require model.can_begin(row, turns) and is_testable(rule, model, turns)
+  require not rule.is_met_by(model.source.columns, row)
+  claim can_break(model, rule)
+
+  models.begun_row_can_be_finished(model, row, turns)
+  rules.other_columns_are_ignored(rule, model.source.columns, row, model.finished(row, turns))
 }

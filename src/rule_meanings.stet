@@ -46,6 +46,35 @@ pub spec fn Rule.is_met_by(self, columns: [Column], row: [Value]) -> Bool {
   }
 }
 
+pub spec fn Rule.mentions(self, name: Str) -> Bool {
+  match self {
+    :compare(left, _, right) => name == left or name == right
+    :limit(own, _, _) | :one_of(own, _) | :none_of(own, _) => name == own
+    :when(condition, consequence) => condition.mentions(name) or consequence.mentions(name)
+    :custom(names, _) => any own in names { name == own }
+  }
+}
+
+// This is why a rule can be tested as soon as its columns are drawn.
+pub proof fn other_columns_are_ignored(rule: Rule, columns: [Column], a: [Value], b: [Value]) {
+  require a.size == columns.size and b.size == columns.size
+  require every position, column in columns {
+    if rule.mentions(column.name) { identical(a[position], b[position]) }
+  }
+
+  claim rule.is_met_by(columns, a) == rule.is_met_by(columns, b)
+
+  if rule is :when(condition, consequence) {
+    other_columns_are_ignored(condition, columns, a, b)
+    other_columns_are_ignored(consequence, columns, a, b)
+  } else if rule is :custom(names, _) {
+    prove identical(
+      names.map(name => value_in(columns, a, name)),
+      names.map(name => value_in(columns, b, name)),
+    )
+  }
+}
+
 // A rule that suits its table never gets the stand-in for a missing value.
 spec fn value_in(columns: [Column], row: [Value], name: Str) -> Value {
   position = columns.find_where(column => column.name == name) else return :category("")

@@ -69,6 +69,8 @@ fn require_kind(source: Table, name: Str, needed: Kind) fails RuleError {
 
 // Whether the rule looks at the column with this name.
 internal fn Rule.reads(self, name: Str) -> Bool {
+  claim result == @mentions(name)
+
   match self {
     :compare(left, _, right) => left == name or right == name
     :limit(column, _, _) | :one_of(column, _) | :none_of(column, _) => column == name
