@@ -87,6 +87,13 @@ pub fn draw(
   options: DrawOptions = DrawOptions {},
 ) -> Sample fails RuleError | Shortfall {
   claim if succeeds { result.drawn.rows.size == count and result.shortfall is none }
+  claim if fails Shortfall(shortfall) {
+    shortfall.requested == count
+      and 0 < shortfall.missing <= count
+      and drawing.explains_giving_up(shortfall.objections, model, rules, options)
+  }
+
+  claim fails RuleError == any rule in rules { not rule.suits(model.source.columns) }
   claim if succeeds { keeps_promises(result.drawn, model.source, rules, options) }
   claim if succeeds {
     every row in result.drawn.rows { model.can_give(row) }
@@ -117,6 +124,17 @@ pub fn draw_up_to(
         and result.drawn.rows.size + shortfall.missing == count
     } else {
       result.drawn.rows.size == count
+    }
+  }
+
+  claim if succeeds and result.shortfall is some(shortfall) {
+    drawing.explains_giving_up(shortfall.objections, model, rules, options)
+  }
+
+  // It's never short unless the trees can give a row that has to be rejected.
+  claim if succeeds and result.shortfall is not none {
+    any row: List<Value> {
+      model.can_give(row) and not drawing.is_acceptable(row, model.source, rules, options)
     }
   }
 

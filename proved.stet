@@ -1,7 +1,7 @@
 // This file is only here for its proofs, which restate the promises in a caller's own terms,
 // without the helpers that the code and its other claims share.
 
-import ./lookalike { Column, DrawOptions, Model, Rule, Table, TreeLimits, Value }
+import ./lookalike { Column, DrawOptions, Model, Rule, Shortfall, Table, TreeLimits, Value }
 
 // The columns of every table in this file.
 spec fn is_of_stays(model: Model) -> Bool {
@@ -100,4 +100,27 @@ pub fn learn_and_draw(
   model = lookalike.learn(source, order, limits)
   drawn = lookalike.draw_up_to(model, count, rules, options).drawn
   (model, drawn)
+}
+
+// If every stay in the source starts on day 1 or later, asking for that never costs a row.
+pub fn draw_all(model: Model, count: Size, seed: Int) -> Table {
+  proved require is_of_stays(model)
+  proved require every own in model.source.rows { own[0] is :number(start) and start >= 1.0 }
+  claim succeeds and result.rows.size == count
+
+  options = DrawOptions { seed, max_tries: 1 }
+  lookalike.draw(model, count, [Rule.limit("start", :at_least, 1.0)], options).drawn
+}
+
+// A shortfall blames neither a rule that no row could have broken, nor a ban that isn't there.
+pub fn draw_short(model: Model, count: Size, other: Rule, seed: Int) -> Shortfall? {
+  proved require is_of_stays(model)
+  proved require every own in model.source.rows { own[2] != :category("attic") }
+  claim if succeeds and result is some(shortfall) {
+    shortfall.objections.values().sum() == 10_000
+      and every objection, _ in shortfall.objections { objection is :broke_rule(1) }
+  }
+
+  rules = [Rule.none_of("room", ["attic"]), other]
+  lookalike.draw_up_to(model, count, rules, DrawOptions { seed }).shortfall
 }

@@ -43,14 +43,75 @@ Shortfall is Shown {
   }
 }
 
+// Whether a row passes the rules, and isn't a banned copy.
+pub spec fn is_acceptable(
+  row: [Value],
+  source: Table,
+  rules: [Rule],
+  options: DrawOptions,
+) -> Bool {
+  (every rule in rules { rule.is_met_by(source.columns, row) })
+    and if options.ban_copies {
+      every own in source.rows { row != own }
+    }
+}
+
+// Whether the objection is true of the row. A copy that also breaks a rule counts under the rule.
+pub spec fn Objection.is_true_of(
+  self,
+  row: [Value],
+  source: Table,
+  rules: [Rule],
+  options: DrawOptions,
+) -> Bool {
+  match self {
+    :broke_rule(index) => index < rules.size and not rules[index].is_met_by(source.columns, row)
+    :copied_source => options.ban_copies
+      and (any own in source.rows { row == own })
+      and every rule in rules { rule.is_met_by(source.columns, row) }
+  }
+}
+
+// Whether the objection is true of some row that the trees can give.
+pub spec fn Objection.can_arise(self, model: Model, rules: [Rule], options: DrawOptions) -> Bool {
+  any row: List<Value> {
+    model.can_give(row) and @is_true_of(row, model.source, rules, options)
+  }
+}
+
+// Whether the counts add up to `max_tries`, and each is of an objection that can arise.
+pub spec fn explains_giving_up(
+  objections: Map<Objection, Int>,
+  model: Model,
+  rules: [Rule],
+  options: DrawOptions,
+) -> Bool {
+  objections.values().sum() == options.max_tries and every objection, tries in objections {
+    tries > 0 and objection.can_arise(model, rules, options)
+  }
+}
+
 pub fn draw_rows(
   model: Model,
   count: Size,
   rules: [Rule],
   options: DrawOptions,
 ) -> (Table, Shortfall?) fails RuleError {
+  claim succeeds == every rule in rules { rule.suits(model.source.columns) }
+  claim if succeeds { result.0.columns == model.source.columns }
   claim if succeeds {
-    every row in result.0.rows { model.can_give(row) }
+    every row in result.0.rows { may_return(row, model, rules, options) }
+  }
+
+  claim if succeeds {
+    if result.1 is some(shortfall) {
+      shortfall.requested == count
+        and shortfall.missing > 0
+        and result.0.rows.size + shortfall.missing == count
+        and explains_giving_up(shortfall.objections, model, rules, options)
+    } else {
+      result.0.rows.size == count
+    }
   }
 
   for rule in rules { rule.validate(model.source) }
@@ -60,21 +121,18 @@ pub fn draw_rows(
   var rows = List<List<Value>>()
   while rows.size < count {
     decreases count - rows.size
-    invariant every row in rows { may_return(row, proposer, banned) }
+    invariant every row in rows { may_return(row, model, rules, options) }
 
     // Batches start small, so that little work is wasted on rules that can't be met.
     done = rows.size
     batch = parallel.filled_by(min(count - done, min(done + 1, max_batch)), at => {
       var rng = random.stream(options.seed, done + at)
-      draw_row(proposer, banned, options.max_tries, edit rng)
+      draw_row(proposer, banned, options, edit rng)
     })
 
-    prove every search in batch {
-      if search is :found(row) { may_return(row, proposer, banned) }
-    }
-
+    prove every search in batch { search.is_sound(model, rules, options) }
     for search in take batch {
-      invariant every row in rows { may_return(row, proposer, banned) }
+      invariant every row in rows { may_return(row, model, rules, options) }
 
       match take search {
         :found(row) => rows.push(row)
@@ -90,43 +148,97 @@ pub fn draw_rows(
 }
 
 type Search = found(List<Value>) | gave_up(Map<Objection, Int>)
+type Try = passed(List<Value>) | rejected(Objection)
 
-fn draw_row(proposer: Proposer, banned: RowSet, max_tries: Tries, edit rng: Rng) -> Search {
-  claim if result is :found(row) { may_return(row, proposer, banned) }
-  claim if proposer.rules.is_empty() and banned.is_empty() { result is :found(_) }
+fn draw_row(proposer: Proposer, banned: RowSet, options: DrawOptions, edit rng: Rng) -> Search {
+  proved require is_the_ban(banned, proposer.model.source, options)
+  claim result.is_sound(proposer.model, proposer.rules, options)
+
+  // It gives up only after that many real tries, of which none passed.
+  claim if result is :gave_up(_) {
+    try_row.calls.size == options.max_tries
+      and every try_row returned outcome { outcome is :rejected(_) }
+  }
+
+  // Each count is of the tries that met that objection.
+  claim if result is :gave_up(objections) {
+    every objection: Objection {
+      (objections.get(objection) else 0)
+        == try_row.calls.count(call => call.result is some(:rejected(met)) and met == objection)
+    }
+  }
 
   var objections = Map<Objection, Int>()
-  for tried in 0..max_tries {
-    invariant if proposer.rules.is_empty() and banned.is_empty() { tried == 0 }
-
-    objection = match proposer.propose(edit rng) {
-      :row(row) =>
-        objection_to(row, proposer.model.source, proposer.rules, banned) else return :found(row)
-      :stopped_by_rule(index) => Objection.broke_rule(index)
+  for tried in 0..options.max_tries {
+    invariant try_row.calls.size == tried and objections.values().sum() == tried
+    invariant every try_row returned outcome { outcome is :rejected(_) }
+    invariant every objection, tries in objections {
+      0 < tries <= tried and objection.can_arise(proposer.model, proposer.rules, options)
     }
 
-    objections.increment(objection)
+    invariant every objection: Objection {
+      (objections.get(objection) else 0)
+        == try_row.calls.count(call => call.result is some(:rejected(met)) and met == objection)
+    }
+
+    match take try_row(proposer, banned, options, edit rng) {
+      :passed(row) => return :found(row)
+      :rejected(objection) => objections.increment(objection)
+    }
   }
 
   :gave_up(objections)
 }
 
+fn try_row(proposer: Proposer, banned: RowSet, options: DrawOptions, edit rng: Rng) -> Try {
+  proved require is_the_ban(banned, proposer.model.source, options)
+  claim match result {
+    :passed(row) => may_return(row, proposer.model, proposer.rules, options)
+    :rejected(objection) => objection.can_arise(proposer.model, proposer.rules, options)
+  }
+
+  match take proposer.propose(edit rng) {
+    :row(row) => {
+      objection = objection_to(row, proposer.model.source, proposer.rules, banned, options)
+        else return :passed(row)
+      :rejected(objection)
+    }
+    :stopped_by_rule(index) => :rejected(:broke_rule(index))
+  }
+}
+
 // Every rule is tested here on the finished row, whatever was tested while it was being built.
-fn objection_to(row: [Value], source: Table, rules: [Rule], banned: RowSet) -> Objection? {
-  proved require tables.is_row_of(source.columns, row)
+fn objection_to(
+  row: [Value],
+  source: Table,
+  rules: [Rule],
+  banned: RowSet,
+  options: DrawOptions,
+) -> Objection? {
+  proved require tables.is_row_of(source.columns, row) and is_the_ban(banned, source, options)
   proved require every rule in rules { rule.suits(source.columns) }
-  claim (result is none)
-    == (not banned.contains(row) and every rule in rules { rule.is_met_by(source.columns, row) })
+  claim (result is none) == is_acceptable(row, source, rules, options)
+  claim if result is some(objection) { objection.is_true_of(row, source, rules, options) }
 
   for index, rule in rules {
     if not rule.accepts(source, row) { return :broke_rule(index) }
   }
 
+  proof row_sets.agrees_with_search(banned, if options.ban_copies { source.rows } else { [] }, row)
   if banned.has(row) { :copied_source } else { none }
 }
 
-spec fn may_return(row: [Value], proposer: Proposer, banned: RowSet) -> Bool {
-  proposer.model.can_give(row)
-    and not banned.contains(row)
-    and every rule in proposer.rules { rule.is_met_by(proposer.model.source.columns, row) }
+spec fn is_the_ban(banned: RowSet, source: Table, options: DrawOptions) -> Bool {
+  banned.is_made_of(if options.ban_copies { source.rows } else { [] })
+}
+
+spec fn Search.is_sound(self, model: Model, rules: [Rule], options: DrawOptions) -> Bool {
+  match self {
+    :found(row) => may_return(row, model, rules, options)
+    :gave_up(objections) => explains_giving_up(objections, model, rules, options)
+  }
+}
+
+spec fn may_return(row: [Value], model: Model, rules: [Rule], options: DrawOptions) -> Bool {
+  model.can_give(row) and is_acceptable(row, model.source, rules, options)
 }

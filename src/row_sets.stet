@@ -8,11 +8,17 @@ type CellKey = number(u64) | category(Text)
 pub type RowSet { keys: Set<List<CellKey>> }
 
 pub fn RowSet.new(rows: [List<Value>]) -> RowSet {
-  claim every row in rows { result.contains(row) }
-  claim if rows.is_empty() { result.is_empty() }
+  claim result.is_made_of(rows)
 
   var keys = Set<List<CellKey>>()
-  for row in rows { keys.put(row.map(value => key_of(value))) }
+  for at, row in rows {
+    invariant every own in rows[..at] { keys.has(own.map(value => key_of(value))) }
+    invariant every key in keys {
+      any own in rows[..at] { key == own.map(value => key_of(value)) }
+    }
+
+    keys.put(row.map(value => key_of(value)))
+  }
 
   RowSet { keys }
 }
@@ -34,4 +40,27 @@ pub spec fn RowSet.contains(self, row: [Value]) -> Bool {
   @keys.has(row.map(value => key_of(value)))
 }
 
-pub spec fn RowSet.is_empty(self) -> Bool { @keys.is_empty() }
+pub spec fn RowSet.is_made_of(self, rows: [List<Value>]) -> Bool {
+  (every row in rows { @contains(row) }) and every key in @keys {
+    any row in rows { key == row.map(value => key_of(value)) }
+  }
+}
+
+// Searching the set gives the same answer as comparing the row with each one that it was made of.
+pub proof fn agrees_with_search(set: RowSet, rows: [List<Value>], row: [Value]) {
+  require set.is_made_of(rows) and every value in row { value == value }  // There's no NaN.
+  claim set.contains(row) == any own in rows { row == own }
+
+  prove every own in rows {
+    (row.map(value => key_of(value)) == own.map(value => key_of(value))) == (row == own)
+  } by {
+    keys_are_faithful(row, own)
+  }
+}
+
+proof fn keys_are_faithful(a: [Value], b: [Value]) {
+  require every value in a { value == value }
+  claim (a.map(value => key_of(value)) == b.map(value => key_of(value))) == (a == b)
+
+  prove every at in 0..min(a.size, b.size) { (key_of(a[at]) == key_of(b[at])) == (a[at] == b[at]) }
+}
