@@ -116,41 +116,74 @@ pub fn draw_rows(
 
   for rule in rules { rule.validate(model.source) }
 
-  proposer = Proposer.new(model, rules)
   banned = RowSet.new(if options.ban_copies { model.source.rows } else { [] })
+  (rows, objections) = collect_rows(Proposer.new(model, rules), banned, count, options)
+  missing = count - rows.size
+  shortfall = objections.map(counts => Shortfall { requested: count, missing, objections: counts })
+  (model.source.with_rows(rows), shortfall)
+}
+
+// Returns the rows up to the first that's given up, and the objections to that one.
+fn collect_rows(
+  proposer: Proposer,
+  banned: RowSet,
+  count: Size,
+  options: DrawOptions,
+) -> (List<List<Value>>, Map<Objection, Int>?) {
+  proved require is_the_ban(banned, proposer.model.source, options)
+  claim result.0.size <= count and (result.1 is none) == (result.0.size == count)
+  claim every row in result.0 { may_return(row, proposer.model, proposer.rules, options) }
+  claim if result.1 is some(objections) {
+    explains_giving_up(objections, proposer.model, proposer.rules, options)
+  }
+
+  // What's drawn at an index depends neither on the count nor on the batches.
+  claim every index, row in result.0 {
+    draw_row(proposer, banned, options, index) is :found(own) and identical(own, row)
+  }
+
+  claim if result.1 is some(objections) {
+    draw_row(proposer, banned, options, result.0.size) is :gave_up(own)
+      and identical(own, objections)
+  }
+
   var rows = List<List<Value>>()
   while rows.size < count {
     decreases count - rows.size
-    invariant every row in rows { may_return(row, model, rules, options) }
+    invariant rows.size <= count
+    invariant every row in rows { may_return(row, proposer.model, proposer.rules, options) }
+    invariant every index, row in rows {
+      draw_row(proposer, banned, options, index) is :found(own) and identical(own, row)
+    }
 
     // Batches start small, so that little work is wasted on rules that can't be met.
     done = rows.size
     batch = parallel.filled_by(min(count - done, min(done + 1, max_batch)), at => {
-      var rng = random.stream(options.seed, done + at)
-      draw_row(proposer, banned, options, edit rng)
+      draw_row(proposer, banned, options, done + at)
     })
 
-    prove every search in batch { search.is_sound(model, rules, options) }
-    for search in take batch {
-      invariant every row in rows { may_return(row, model, rules, options) }
+    prove every search in batch { search.is_sound(proposer.model, proposer.rules, options) }
+    for at, search in take batch {
+      invariant rows.size == done + at
+      invariant every row in rows { may_return(row, proposer.model, proposer.rules, options) }
+      invariant every index, row in rows {
+        draw_row(proposer, banned, options, index) is :found(own) and identical(own, row)
+      }
 
       match take search {
         :found(row) => rows.push(row)
-        :gave_up(objections) => {
-          shortfall = Shortfall { requested: count, missing: count - rows.size, objections }
-          return (model.source.with_rows(rows), shortfall)
-        }
+        :gave_up(objections) => return (rows, objections)
       }
     }
   }
 
-  (model.source.with_rows(rows), none)
+  (rows, none)
 }
 
 type Search = found(List<Value>) | gave_up(Map<Objection, Int>)
 type Try = passed(List<Value>) | rejected(Objection)
 
-fn draw_row(proposer: Proposer, banned: RowSet, options: DrawOptions, edit rng: Rng) -> Search {
+fn draw_row(proposer: Proposer, banned: RowSet, options: DrawOptions, index: Int) -> Search {
   proved require is_the_ban(banned, proposer.model.source, options)
   claim result.is_sound(proposer.model, proposer.rules, options)
 
@@ -168,7 +201,7 @@ fn draw_row(proposer: Proposer, banned: RowSet, options: DrawOptions, edit rng: 
     }
   }
 
-  var objections = Map<Objection, Int>()
+  var rng = random.stream(options.seed, index), objections = Map<Objection, Int>()
   for tried in 0..options.max_tries {
     invariant try_row.calls.size == tried and objections.values().sum() == tried
     invariant every try_row returned outcome { outcome is :rejected(_) }

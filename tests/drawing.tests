@@ -65,3 +65,11 @@ test "a longer draw starts with the rows of a shorter one, however they're batch
   expect longer.rows.starts_with(lookalike.draw(model, each(1, 2, 100), rules).drawn.rows)
   expect Set.of(lookalike.to_csv(longer).lines().map(line => copy line)).size > 280
 }
+
+test "rows don't repeat from one full batch to the next" {
+  // Of 10^12 possible rows, 13,000 are all but sure to be different.
+  names: List<Text> = ["a", "b", "c", "d"]
+  source = numbers(names, List.filled_by(1000, at => List.filled(4, F64(at))))
+  drawn = lookalike.draw(lookalike.learn(source, names, TreeLimits { max_depth: 0 }), 13_000).drawn
+  expect Set.of(drawn.rows.map(row => "{row}")).size == 13_000
+}
