@@ -15,6 +15,8 @@ import ./src/rules
 import ./src/tables
 import ./src/trees
 
+pub type Shares = distributions.Shares
+
 pub type Table = tables.Table
 pub type Column = tables.Column
 pub type Kind = tables.Kind

@@ -124,3 +124,22 @@ pub fn draw_short(model: Model, count: Size, other: Rule, seed: Int) -> Shortfal
   rules = [Rule.none_of("room", ["attic"]), other]
   lookalike.draw_up_to(model, count, rules, DrawOptions { seed }).shortfall
 }
+
+// No table, order, limits, rules or options can cause a panic, short of running out of stack on
+// rules that are nested very deeply. This can't be claimed of `draw` itself, since a caller's
+// custom function may panic. The only one here is `is_short`, which doesn't.
+pub fn run_everything(
+  take columns: List<Column>,
+  take rows: List<List<Value>>,
+  order: [Text],
+  limits: TreeLimits,
+  count: Size,
+  rules: [Rule],
+  options: DrawOptions,
+) -> Text {
+  claim never panics except ["deep recursion"]
+
+  model = lookalike.learn(Table.new(columns, rows), order, limits)
+  sample = lookalike.draw(model, count, rules, options)
+  "{lookalike.to_csv(sample.drawn)}{sample.comparison.map(comparison => "{comparison}") else ""}"
+}

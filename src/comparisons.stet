@@ -9,6 +9,9 @@ pub data Comparison { columns: List<ColumnComparison>, pairs: List<PairCompariso
 
 // Returns none if no rows were drawn, since they then have no distribution.
 pub fn compare(source: Table, drawn: Table) -> Comparison? {
+  proved require source.rows.size > 0 and drawn.is_drawn_from(source)
+  claim (result is none) == drawn.rows.is_empty()
+
   if drawn.rows.is_empty() { return none }
 
   columns =

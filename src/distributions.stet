@@ -13,7 +13,8 @@ pub data ColumnComparison {
 }
 
 // The shares are of all the source's categories, with the commonest there first.
-pub type Details = numbers(source: Summary, drawn: Summary) | categories(List<Share>)
+pub type Details = numbers(source: Summary, drawn: Summary) | categories(Shares)
+pub type Shares = List<Share> where it.size > 0
 
 pub data Summary {
   lowest: F64,
@@ -29,6 +30,8 @@ pub data Share { category: Text, source: F64, drawn: F64 }
 
 pub fn compare_column(source: Table, drawn: Table, position: Size) -> ColumnComparison {
   require source.columns == drawn.columns, source.rows.size > 0, drawn.rows.size > 0
+  require position < source.columns.size
+  claim never panics
 
   column = source.columns[position]
   match column.kind {
@@ -39,6 +42,8 @@ pub fn compare_column(source: Table, drawn: Table, position: Size) -> ColumnComp
 }
 
 fn compare_numbers(name: Str, take source: List<F64>, take drawn: List<F64>) -> ColumnComparison {
+  proved require can_summarize(source) and can_summarize(drawn)
+
   source.sort()
   drawn.sort()
 
@@ -55,7 +60,13 @@ fn share_up_to(ascending: [F64], limit: F64) -> F64 {
   F64(ascending.partition_point(number => number <= limit)) / F64(ascending.size)
 }
 
+spec fn can_summarize(numbers: [F64]) -> Bool {
+  numbers.size > 0 and every number in numbers { number.is_finite() }
+}
+
 fn summarize(numbers: [F64]) -> Summary {
+  proved require can_summarize(numbers)
+
   some([lowest, lower_quartile, median, upper_quartile, highest]) =
     sorted.quantiles(numbers, [0.0, 0.25, 0.5, 0.75, 1.0]) else panic("a column has finite numbers")
 
@@ -66,6 +77,8 @@ fn summarize(numbers: [F64]) -> Summary {
 }
 
 fn compare_categories(name: Str, source: [Str], drawn: [Str]) -> ColumnComparison {
+  proved require source.size > 0
+
   (source_counts, drawn_counts) = (tally(source), tally(drawn))
   var shares = source_counts.map((category, count) => Share {
     category,
@@ -79,6 +92,8 @@ fn compare_categories(name: Str, source: [Str], drawn: [Str]) -> ColumnCompariso
 }
 
 fn tally(categories: [Str]) -> Map<Text, Int> {
+  claim every category in categories { result.has(category) }
+
   var counts = Map<Text, Int>()
   for category in categories { counts.increment(category) }
 

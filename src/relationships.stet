@@ -20,15 +20,20 @@ pub data PairComparison {
 // A column of both tables, with each value replaced by the index of its band or category.
 data Grouped { source: List<Size>, drawn: List<Size> }
 
-// Every value that was drawn has to occur in the source.
 pub fn compare_pairs(source: Table, drawn: Table) -> List<PairComparison> {
   require source.columns == drawn.columns, source.rows.size > 0, drawn.rows.size > 0
+  proved require drawn.is_drawn_from(source)
+  claim never panics
 
   columns = source.columns
   grouped = List.filled_by(columns.size, at => match columns[at].kind {
     :number => group_numbers(source.numbers(at), drawn.numbers(at))
     :category => group_categories(source.categories(at), drawn.categories(at))
   })
+
+  prove every column in grouped {
+    column.source.size == source.rows.size and column.drawn.size == drawn.rows.size
+  }
 
   var pairs = List<PairComparison>()
   for i in 0..columns.size {
@@ -47,6 +52,8 @@ pub fn compare_pairs(source: Table, drawn: Table) -> List<PairComparison> {
 }
 
 fn group_numbers(source: [F64], drawn: [F64]) -> Grouped {
+  proved require source.size > 0
+
   ascending = source.sorted()
   Grouped {
     source: source.map(number => band_of(number, ascending)),
@@ -57,12 +64,18 @@ fn group_numbers(source: [F64], drawn: [F64]) -> Grouped {
 // Equal numbers go by the middle of their run, so that a common one doesn't hide its rare
 // neighbors.
 fn band_of(number: F64, ascending: [F64]) -> Size {
+  proved require ascending.size > 0
+
   run_start = ascending.partition_point(other => other < number)
   run_end = ascending.partition_point(other => other <= number)
   (run_start + run_end) * band_count / (2 * ascending.size)
 }
 
 fn group_categories(source: [Str], drawn: [Str]) -> Grouped {
+  proved require every category in drawn {
+    any own in source { own == category }
+  }
+
   var known = Set<Text>()
   for category in source { known.add(category) }
 
@@ -73,19 +86,21 @@ fn group_categories(source: [Str], drawn: [Str]) -> Grouped {
 }
 
 fn index_of(category: Str, known: Set<Text>) -> Size {
+  proved require known.has(category)
+
   known.position(category) else panic("every category occurs in the source")
 }
 
 // Returns the source's distance from the drawn rows, and from independent columns. Shares add up to
 // 1, so it's enough to total what each lacks of the combinations that the source has.
 fn distances(first: Grouped, second: Grouped) -> (F64, F64) {
-  (source_size, drawn_size) = (first.source.size, first.drawn.size)
-  first_shares = shares(source_size, row => first.source[row])
-  second_shares = shares(source_size, row => second.source[row])
-  drawn_shares = shares(drawn_size, row => (first.drawn[row], second.drawn[row]))
+  proved require first.source.size == second.source.size and first.drawn.size == second.drawn.size
+
+  (first_shares, second_shares) = (shares(first.source), shares(second.source))
+  drawn_shares = joint_shares(first.drawn, second.drawn)
 
   var from_drawn = 0.0, from_shuffled = 0.0
-  for (a, b), share in shares(source_size, row => (first.source[row], second.source[row])) {
+  for (a, b), share in joint_shares(first.source, second.source) {
     from_drawn += max(0.0, share - (drawn_shares.get((a, b)) else 0.0))
     from_shuffled += max(0.0, share - first_shares[a] * second_shares[b])
   }
@@ -93,10 +108,41 @@ fn distances(first: Grouped, second: Grouped) -> (F64, F64) {
   (from_drawn, from_shuffled)
 }
 
-fn shares<K: Key + Plain>(row_count: Size, key_of: fn(Int) -> K) -> Map<K, F64> {
-  var totals = Map<K, F64>()
-  for row in 0..row_count { totals.get_or_insert(key_of(row), 0.0) += 1.0 }
-  for _, edit total in totals { total /= F64(row_count) }
+fn shares(groups: [Size]) -> Map<Size, F64> {
+  claim every group in groups { result.has(group) }
+
+  var totals = Map<Size, F64>()
+  for at, group in groups {
+    invariant every seen in groups[..at] { totals.has(seen) }
+
+    totals.get_or_insert(group, 0.0) += 1.0
+  }
+
+  for _, edit total in totals {
+    invariant every group in groups { totals.has(group) }
+
+    total /= F64(groups.size)
+  }
+
+  totals
+}
+
+fn joint_shares(first: [Size], second: [Size]) -> Map<(Size, Size), F64> {
+  proved require first.size == second.size
+  claim every pair, _ in result { first.has(pair.0) and second.has(pair.1) }
+
+  var totals = Map<(Size, Size), F64>()
+  for row, group in first {
+    invariant every pair, _ in totals { first.has(pair.0) and second.has(pair.1) }
+
+    totals.get_or_insert((group, second[row]), 0.0) += 1.0
+  }
+
+  for _, edit total in totals {
+    invariant every pair, _ in totals { first.has(pair.0) and second.has(pair.1) }
+
+    total /= F64(first.size)
+  }
 
   totals
 }

@@ -138,6 +138,10 @@ internal fn Table.with_rows(self, take rows: List<List<Value>>) -> Table {
   Table { columns: @columns, rows }
 }
 
+pub spec fn Table.is_drawn_from(self, source: Table) -> Bool {
+  @columns == source.columns and every row in @rows { source.supplies(row) }
+}
+
 // Whether a row has a value for each column, and each occurs in that same column of this table.
 pub spec fn Table.supplies(self, row: [Value]) -> Bool {
   row.size == @columns.size and every position, value in row {
