@@ -169,8 +169,15 @@ pub spec fn keeps_promises(
 // are left out.
 pub fn from_csv(text: Str, columns: [Column]) -> Table
     fails CsvError | TableError | csv.ParseError {
+  claim never panics
+  claim if succeeds { result.columns == columns }
+
   csv_tables.parse(text, columns)
 }
 
 // Writes a table as CSV text with a header, for a program to read.
-pub fn to_csv(rows: Table) -> Text { csv_tables.format(rows) }
+pub fn to_csv(rows: Table) -> Text {
+  claim never panics
+
+  csv_tables.format(rows)
+}
