@@ -29,6 +29,16 @@ test "if only copies can be drawn, the shortfall says so" {
       == "3 of 3 rows are missing, because max_tries ran out: 10000 copied a source row"
 }
 
+test "a shortfall counts each try under its first objection" {
+  // Of eight values, 0 breaks both rules, 1 to 3 break only the second, and the rest are copies.
+  model = lookalike.learn(numbers(["a"], List.filled_by(8, at => [F64(at)])), ["a"])
+  rules = [Rule.limit("a", :above, 0.0), Rule.limit("a", :above, 3.0)]
+  shortfall = lookalike.draw_up_to(model, 1, rules, no_copies).shortfall else panic("it's short")
+  expect (shortfall.objections[:broke_rule(0)] - 1250).abs() < 200
+  expect (shortfall.objections[:broke_rule(1)] - 3750).abs() < 200
+  expect (shortfall.objections[:copied_source] - 5000).abs() < 200
+}
+
 type Small = Int where 0 <= it <= 4
 
 // This spells the rules out again, so that it doesn't depend on how the package reads them.
@@ -65,6 +75,11 @@ test "every promise holds for any small table" (
 
   sample = lookalike.draw_up_to(model, 10, rules, DrawOptions { seed, ban_copies, max_tries: 20 })
   expect sample.drawn.rows.size + (sample.shortfall?.missing else 0) == 10
+  if sample.shortfall is some(shortfall) {
+    expect shortfall.objections.values().sum() == 20
+    expect ban_copies or not shortfall.objections.has(:copied_source)
+  }
+
   for row in sample.drawn.rows {
     expect row[2].as_number() > row[1].as_number()
     expect row[0].as_category() != "t0" or row[2].as_number() <= 2.0

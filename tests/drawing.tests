@@ -27,6 +27,18 @@ test "forty rules that each reject a quarter of the tries don't starve a draw" {
   expect lookalike.draw(model, 20, rules, DrawOptions { max_tries: 3 }).drawn.rows.size == 20
 }
 
+test "a value gets twenty donors before its row starts again" {
+  // One donor in 20 matches, so a single try passes 64% of the time. With 15 donors it would be
+  // 54%, and with 25 it would be 72%.
+  source = numbers(["a", "b"], List.filled_by(20, at => [F64(at), F64(at)]))
+  model = lookalike.learn(source, ["a", "b"], TreeLimits { max_depth: 0 })
+  passed = List.filled_by(2000, seed => DrawOptions { seed, max_tries: 1 }).count(options => {
+    lookalike.draw_up_to(model, 1, [:compare("b", :equals, "a")], options).shortfall is none
+  })
+
+  expect 1200 <= passed <= 1360
+}
+
 test "rules that can't be met are reported at once, however many rows were asked for" {
   impossible = each(Rule.limit("price", :below, 0.0), Rule.custom([], refuses_all))
   rules = [Rule.limit("start", :at_least, 0.0), impossible]

@@ -47,3 +47,11 @@ test "the seed decides the rows" {
   expect lookalike.draw(model, 20, options: DrawOptions { seed: 7 }).drawn.rows == first
   expect lookalike.draw(model, 20, options: DrawOptions { seed: 8 }).drawn.rows != first
 }
+
+test "each row of the matching leaf is as likely a donor as any other" {
+  // The two leaves for b have 0 to 4, and 5 to 9.
+  source = numbers(["a", "b"], List.filled_by(10, at => [F64(at / 5), F64(at)]))
+  drawn = lookalike.draw(lookalike.learn(source, ["a", "b"]), 5000).drawn
+  expect drawn.rows.all(row => source.rows.has(row))
+  for own in source.rows { expect 420 <= drawn.rows.count(row => row == own) <= 580 }
+}
