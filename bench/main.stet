@@ -26,6 +26,21 @@ fn make_source(row_count: Size, column_count: Size) -> Table {
   Table.new(columns, rows)
 }
 
+// Any change to the rows or their order is all but sure to change this.
+fn fingerprint(drawn: Table) -> u64 {
+  var hash: u64 = 0
+  for row in drawn.rows {
+    for value in row {
+      match value {
+        :number(number) => hash = hash *% 31 +% number.bits()
+        :category(category) => for byte in category.bytes { hash = hash *% 31 +% u64(byte) }
+      }
+    }
+  }
+
+  hash
+}
+
 fn main() -> u8 {
   sizes = Env.args().map(arg => Size.of(try arg.to_int()))
   [some(row_count), some(column_count), some(count)] = sizes else {
@@ -45,6 +60,7 @@ fn main() -> u8 {
 
   sample = lookalike.draw(model, count, rules, DrawOptions { ban_copies: true })
   Console.print("drew and compared {count} rows in {Clock.monotonic() - learned}")
+  Console.print("their fingerprint is {fingerprint(sample.drawn).hex(16)}")
   if sample.comparison is some(comparison)
       and comparison.pairs.max_by(pair => pair.distance) is some(worst) {
     Console.print("the worst pair's distance is {worst.distance.to_fixed(3)}")
