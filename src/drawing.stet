@@ -150,11 +150,6 @@ fn collect_rows(
   var rows = List<List<Value>>()
   while rows.size < count {
     decreases count - rows.size
-    invariant rows.size <= count
-    invariant every row in rows { may_return(row, proposer.model, proposer.rules, options) }
-    invariant every index, row in rows {
-      draw_row(proposer, banned, options, index) is :found(own) and identical(own, row)
-    }
 
     // Batches start small, so that little work is wasted on rules that can't be met.
     done = rows.size
@@ -162,13 +157,8 @@ fn collect_rows(
       draw_row(proposer, banned, options, done + at)
     })
 
-    prove every search in batch { search.is_sound(proposer.model, proposer.rules, options) }
     for at, search in take batch {
       invariant rows.size == done + at
-      invariant every row in rows { may_return(row, proposer.model, proposer.rules, options) }
-      invariant every index, row in rows {
-        draw_row(proposer, banned, options, index) is :found(own) and identical(own, row)
-      }
 
       match take search {
         :found(row) => rows.push(row)

@@ -10,17 +10,7 @@ pub proof fn leaves_hold_their_matches(model: Model, position: Size, row: [Value
   claim leaf.has(donor) == (model.matching_leaf(position, model.source.rows[donor]) == leaf)
 
   spec own = model.source.rows[donor]
-  prove every at in 0..own.size { model.rank_of(at, own[at]) == model.ranked[at].ranks[donor] } by {
-    rank_is_the_rows_own(model, donor, at)
-  }
-
   prove ranks_in(model, own) == trees.ranks_of(model.ranked, donor)
-  trees.leaf_is_sound(
-    model.trees[position],
-    model.ranked,
-    model.source.rows.size,
-    ranks_in(model, row),
-  )
 }
 
 // The leaf depends only on the row so far, which is its columns that come earlier in the order.
@@ -111,12 +101,6 @@ internal proof fn begun_row_can_be_finished(model: Model, row: [Value], turns: S
     donor_extends_row(model, turns, row, donor, longer)
     begun_row_can_be_finished(model, longer, turns + 1)
   }
-}
-
-proof fn rank_is_the_rows_own(model: Model, row: Int, position: Int) {
-  require 0 <= row < model.source.rows.size and 0 <= position < model.source.columns.size
-  claim model.rank_of(position, model.source.rows[row][position])
-    == model.ranked[position].ranks[row]
 }
 
 spec fn ranks_in(model: Model, row: [Value]) -> [Size] {

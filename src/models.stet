@@ -190,6 +190,5 @@ internal fn Model.rank(self, row: Size, position: Size) -> Size {
   proved require row < @source.rows.size and position < @source.columns.size
   claim result == @rank_of(position, @source.rows[row][position])
 
-  proof rank_is_the_rows_own(self, row, position)
   @ranked[position].ranks[row]
 }

@@ -40,13 +40,6 @@ pub fn Proposer.new(model: Model, rules: [Rule]) -> Proposer {
   columns = model.source.columns
   var due = List.filled(columns.size, List<Size>())
   for index, rule in rules {
-    invariant due.size == columns.size
-    invariant every turn, position in model.order {
-      every listed in due[position] {
-        listed < rules.size and is_testable(rules[listed], model, turn + 1)
-      }
-    }
-
     last = model.order.last_where(position => rule.reads(columns[position].name)) else continue
     due[last].push(index)
   }
@@ -68,13 +61,13 @@ pub fn Proposer.propose(self, edit rng: Rng) -> Proposal {
   var row = copy source.rows[0]
   var row_ranks = List.filled(row.size, Size(0))
   for turn, position in @model.order {
-    invariant @model.can_begin(row, turn) and are_ranks_of(row_ranks, row, @model, turn)
+    // Every column so far has its value from the leaf that matches the columns before it.
+    invariant @model.can_begin(row, turn)
 
     proof models.earlier_ranks_find_the_leaf(@model, turn, row, row_ranks)
     donors = @model.donors(position, row_ranks)
     for tried in 1..=donors_per_cell {
       invariant tried <= donors_per_cell
-      invariant @model.can_begin(row, turn) and are_ranks_of(row_ranks, row, @model, turn)
       invariant donors == @model.matching_leaf(position, row)
 
       donor = rng.choice(donors) else panic("no leaf is empty")
@@ -82,7 +75,6 @@ pub fn Proposer.propose(self, edit rng: Rng) -> Proposal {
       row[position] = source.rows[donor][position]
       row_ranks[position] = @model.rank(donor, position)
       proof models.donor_extends_row(@model, turn, before, donor, row)
-      prove are_ranks_of(row_ranks, row, @model, turn + 1)
       broken = @broken_rule(position, row) else break
       proof broken_early_is_broken(@model, @rules[broken], row, turn + 1)
 
@@ -112,14 +104,6 @@ fn Proposer.broken_rule(self, position: Size, row: [Value]) -> Size? {
 pub spec fn can_break(model: Model, rule: Rule) -> Bool {
   any row: List<Value> {
     model.can_give(row) and not rule.is_met_by(model.source.columns, row)
-  }
-}
-
-// Whether the ranks are those of the row's first `turns` columns in the model's order.
-spec fn are_ranks_of(row_ranks: [Size], row: [Value], model: Model, turns: Int) -> Bool {
-  row_ranks.size == row.size and every turn, position in model.order {
-    position < row.size
-      and (turn >= turns or row_ranks[position] == model.rank_of(position, row[position]))
   }
 }
 

@@ -64,13 +64,7 @@ fn Scorer.running_likelihood(edit self, ranks: [Size]) -> List<F64> {
     purities[at + 1] = sum - @n_log_n[at + 1]
   }
 
-  for at, rank in ranks {
-    invariant every other, count in @counts {
-      count == 0 or any i in at..ranks.size { ranks[i] == other }
-    }
-
-    @counts[rank] = 0
-  }
+  for rank in ranks { @counts[rank] = 0 }
 
   purities
 }

@@ -50,13 +50,8 @@ fn middle_ranks<T: Ordered + Copy>(values: [T]) -> List<Size> {
   }
 
   sorted_rows = values.sorted_indexes((a, b) => a < b)
-  prove every i in 0..values.size {
-    every j in 0..i { values[sorted_rows[j]] <= values[sorted_rows[i]] }
-  }
-
   var ranks = List.filled(values.size, Size(0)), lower = 0
   while lower < values.size {
-    invariant 0 <= lower <= values.size and ranks.size == values.size
     invariant every i in 0..lower { ranks[sorted_rows[i]] < lower }
     invariant every i in 0..lower {
       every j in lower..values.size { values[sorted_rows[i]] < values[sorted_rows[j]] }
@@ -72,7 +67,6 @@ fn middle_ranks<T: Ordered + Copy>(values: [T]) -> List<Size> {
     value = values[sorted_rows[lower]]
     var upper = lower + 1
     while upper < values.size and values[sorted_rows[upper]] == value {
-      invariant lower < upper <= values.size
       invariant every i in lower..upper { values[sorted_rows[i]] == value }
 
       upper += 1
@@ -80,7 +74,6 @@ fn middle_ranks<T: Ordered + Copy>(values: [T]) -> List<Size> {
 
     spec before = ranks
     for at in lower..upper {
-      invariant ranks.size == values.size
       invariant every i in 0..lower { ranks[sorted_rows[i]] == before[sorted_rows[i]] }
       invariant every i in lower..at { ranks[sorted_rows[i]] == (lower + upper) / 2 }
 

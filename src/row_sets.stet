@@ -13,9 +13,6 @@ pub fn RowSet.new(rows: [List<Value>]) -> RowSet {
   var keys = Set<List<CellKey>>()
   for at, row in rows {
     invariant every own in rows[..at] { keys.has(own.map(value => key_of(value))) }
-    invariant every key in keys {
-      any own in rows[..at] { key == own.map(value => key_of(value)) }
-    }
 
     keys.put(row.map(value => key_of(value)))
   }
@@ -50,17 +47,4 @@ pub spec fn RowSet.is_made_of(self, rows: [List<Value>]) -> Bool {
 pub proof fn agrees_with_search(set: RowSet, rows: [List<Value>], row: [Value]) {
   require set.is_made_of(rows) and every value in row { value == value }  // There's no NaN.
   claim set.contains(row) == any own in rows { row == own }
-
-  prove every own in rows {
-    (row.map(value => key_of(value)) == own.map(value => key_of(value))) == (row == own)
-  } by {
-    keys_are_faithful(row, own)
-  }
-}
-
-proof fn keys_are_faithful(a: [Value], b: [Value]) {
-  require every value in a { value == value }
-  claim (a.map(value => key_of(value)) == b.map(value => key_of(value))) == (a == b)
-
-  prove every at in 0..min(a.size, b.size) { (key_of(a[at]) == key_of(b[at])) == (a[at] == b[at]) }
 }

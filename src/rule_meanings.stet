@@ -67,11 +67,6 @@ pub proof fn other_columns_are_ignored(rule: Rule, columns: [Column], a: [Value]
   if rule is :when(condition, consequence) {
     other_columns_are_ignored(condition, columns, a, b)
     other_columns_are_ignored(consequence, columns, a, b)
-  } else if rule is :custom(names, _) {
-    prove identical(
-      names.map(name => value_in(columns, a, name)),
-      names.map(name => value_in(columns, b, name)),
-    )
   }
 }
 

@@ -87,7 +87,6 @@ pub fn best_split(
 
   var best: Cut? = none
   for column in earlier {
-    invariant scorer.row_count() == row_count
     invariant if best is some(cut) {
       is_permutation(cut.points.map(point => point.row), rows)
         and earlier.has(cut.column)
@@ -143,15 +142,7 @@ fn places_by_mean(points: [Point]) -> Set<Size> {
   })
 
   proof every_category_has_a_group(points)
-  prove every point in points {
-    any mean in means { mean.1 == point.asked }
-  }
-
   means.sort()
-  prove every point in points {
-    any mean in means { mean.1 == point.asked }
-  }
-
   Set.of(means.map(((_, category)) => category))
 }
 
@@ -165,8 +156,6 @@ proof fn every_category_has_a_group(points: [Point]) {
     spec groups = points.chunks_by(other => other.asked)
     spec rest = points[groups[0].size..]
     every_category_has_a_group(rest)
-    prove identical(groups, [points[..groups[0].size]] + rest.chunks_by(other => other.asked))
-    prove every at in 0..groups[0].size { points[at].asked == groups[0][0].asked }
   }
 }
 

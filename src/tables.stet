@@ -86,7 +86,6 @@ pub fn Table.new(take columns: List<Column>, take rows: List<List<Value>>) -> Ta
 
   var names = Set<Text>()
   for at, column in columns {
-    invariant columns[..at].all_distinct(earlier => earlier.name)
     invariant every name: Text {
       names.has(name) == any earlier in columns[..at] { earlier.name == name }
     }

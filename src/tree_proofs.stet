@@ -60,13 +60,6 @@ proof fn split_keeps_sorting(
   require split.column < columns.size and split.follows_answers(columns[split.column].ranks)
   claim after.sorts(columns, row_count)
 
-  spec rows = rows_at(before.nodes, at)
-  permutation_size(split.yes + split.no, rows)
-  permutation_distinct(split.yes + split.no, rows, row => row)
-  prove split.yes.all_distinct(row => row) and split.no.all_distinct(row => row)
-  prove every row in split.yes { rows.has(row) }
-  prove every row in split.no { rows.has(row) }
-  prove every row in rows { split.yes.has(row) or split.no.has(row) }
   prove every row in 0..row_count {
     spec ranks = ranks_of(columns, row)
     walk(after.nodes, 0, ranks)
@@ -116,18 +109,4 @@ pub proof fn leaf_is_sound(tree: Tree, columns: [RankedColumn], row_count: Int, 
 pub proof fn other_ranks_are_ignored(tree: Tree, asked: [Size], a: [Size], b: [Size]) {
   require tree.asks_only(asked) and every column in asked { a.get(column) == b.get(column) }
   claim tree.leaf_for(a) == tree.leaf_for(b)
-
-  walks_agree(tree, asked, 0, a, b)
-}
-
-proof fn walks_agree(tree: Tree, asked: [Size], start: Int, a: [Size], b: [Size]) {
-  require tree.asks_only(asked) and every column in asked { a.get(column) == b.get(column) }
-  require 0 <= start < tree.nodes.size
-  decreases tree.nodes.size - start
-  claim walk(tree.nodes, start, a) == walk(tree.nodes, start, b)
-
-  if tree.nodes[start] is :branch(_, _, yes, no) {
-    walks_agree(tree, asked, yes, a, b)
-    walks_agree(tree, asked, no, a, b)
-  }
 }

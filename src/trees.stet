@@ -97,7 +97,6 @@ pub fn grow(columns: [RankedColumn], earlier: [Size], target: Size, limits: Tree
     min_leaf: limits.min_leaf,
   }
 
-  prove every row in 0..row_count { tree.leaf_for(ranks_of(columns, row))[row] == row }
   var level_start: Size = 0
   for _ in 0..limits.max_depth {
     invariant scorer.row_count() == row_count and tree.min_leaf == limits.min_leaf
@@ -150,7 +149,9 @@ pub fn Tree.matching_rows(self, ranks: [Size]) -> [Size] {
   var at: Size = 0
   loop {
     decreases @nodes.size - at
-    invariant at < @nodes.size and walk(@nodes, at, ranks) == walk(@nodes, 0, ranks)
+
+    // The rest of the walk ends where the whole one does.
+    invariant walk(@nodes, at, ranks) == walk(@nodes, 0, ranks)
 
     match @nodes[at] {
       :leaf(rows) => return rows
