@@ -25,3 +25,12 @@ test "the mean of tiny numbers keeps its digits" {
   expect compare(doses, doses) is some(comparison)
     and "{comparison}".ends_with("0.001 to 0.002, mean 0.00150")
 }
+
+fn pair(first: Str, distance: F64, distance_if_shuffled: F64) -> PairComparison {
+  PairComparison { first, second: "z", distance, distance_if_shuffled }
+}
+
+test "the strongest relationship is printed first, however well it was kept" {
+  printed = pairs_text([pair("weak", 0.2, 0.1), pair("strong", 0.1, 0.9), pair("fair", 0.3, 0.5)])
+  expect printed.lines()[1..].map(line => line.cut(',').0) == ["strong", "fair", "weak"]
+}

@@ -44,3 +44,37 @@ test "categories are compared by their shares, with the commonest first" {
     Share { category: "Bath", source: 0.25, drawn: 0.0 },
   ])
 }
+
+type Digit = Int where 0 <= it <= 9
+
+fn share_of(digits: [Digit], matches: fn(Digit) -> Bool) -> F64 {
+  F64(digits.count(digit => matches(digit))) / F64(digits.size)
+}
+
+test "both distances agree with their definitions" (
+  first: Digit,
+  others: List<Digit>,
+  picks: List<Digit>,
+) {
+  source = others + [first]
+  drawn = picks.map(pick => source[pick % source.size]) + [first]
+  var widest_gap = 0.0, variation = 0.0
+  for at in 0..10 {
+    gap = share_of(source, digit => digit <= at) - share_of(drawn, digit => digit <= at)
+    widest_gap = max(widest_gap, gap.abs())
+    variation += (
+      share_of(source, digit => digit == at) - share_of(drawn, digit => digit == at)
+    ).abs() / 2.0
+  }
+
+  numbers = compare_numbers("n", source.map(digit => F64(digit)), drawn.map(digit => F64(digit)))
+  expect (numbers.distance - widest_gap).abs() < 1e-12
+
+  names = List.filled_by(10, digit => "{digit}")
+  categories = compare_categories(
+    "c",
+    source.map(digit => names[digit][..]),
+    drawn.map(digit => names[digit][..]),
+  )
+  expect (categories.distance - variation).abs() < 1e-12
+}
