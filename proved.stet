@@ -127,7 +127,7 @@ pub fn draw_short(model: Model, count: Size, other: Rule, seed: Int) -> Shortfal
 
 // No table, order, limits, rules or options can cause a panic, short of running out of stack on
 // rules that are nested very deeply. This can't be claimed of `draw` itself, since a caller's
-// custom function may panic. The only one here is `is_short`, which doesn't.
+// custom function may panic. The prover considers those that this program stores, which don't.
 pub fn run_everything(
   take columns: List<Column>,
   take rows: List<List<Value>>,

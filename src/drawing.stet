@@ -52,7 +52,7 @@ pub spec fn is_acceptable(
 ) -> Bool {
   (every rule in rules { rule.is_met_by(source.columns, row) })
     and if options.ban_copies {
-      every own in source.rows { row != own }
+      every own in source.rows { not tables.are_equal(row, own) }
     }
 }
 
@@ -67,7 +67,7 @@ pub spec fn Objection.is_true_of(
   match self {
     :broke_rule(index) => index < rules.size and not rules[index].is_met_by(source.columns, row)
     :copied_source => options.ban_copies
-      and (any own in source.rows { row == own })
+      and (any own in source.rows { tables.are_equal(row, own) })
       and every rule in rules { rule.is_met_by(source.columns, row) }
   }
 }

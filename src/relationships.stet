@@ -26,13 +26,16 @@ pub fn compare_pairs(source: Table, drawn: Table) -> List<PairComparison> {
   claim never panics
 
   columns = source.columns
-  grouped = List.filled_by(columns.size, at => match columns[at].kind {
-    :number => group_numbers(source.numbers(at), drawn.numbers(at))
-    :category => group_categories(source.categories(at), drawn.categories(at))
-  })
+  var grouped = List<Grouped>()
+  for at, column in columns {
+    invariant grouped.size == at and every done in grouped {
+      done.source.size == source.rows.size and done.drawn.size == drawn.rows.size
+    }
 
-  prove every column in grouped {
-    column.source.size == source.rows.size and column.drawn.size == drawn.rows.size
+    grouped.push(match column.kind {
+      :number => group_numbers(source.numbers(at), drawn.numbers(at))
+      :category => group_categories(source.categories(at), drawn.categories(at))
+    })
   }
 
   var pairs = List<PairComparison>()

@@ -46,5 +46,5 @@ pub spec fn RowSet.is_made_of(self, rows: [List<Value>]) -> Bool {
 // Searching the set gives the same answer as comparing the row with each one that it was made of.
 pub proof fn agrees_with_search(set: RowSet, rows: [List<Value>], row: [Value]) {
   require set.is_made_of(rows) and every value in row { value == value }  // There's no NaN.
-  claim set.contains(row) == any own in rows { row == own }
+  claim set.contains(row) == any own in rows { tables.are_equal(row, own) }
 }

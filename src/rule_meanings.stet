@@ -42,7 +42,12 @@ pub spec fn Rule.is_met_by(self, columns: [Column], row: [Value]) -> Bool {
     } else {
       true
     }
-    :custom(names, passes) => passes(names.map(name => value_in(columns, row, name)))
+    :custom(names, _) => {
+      // The caller's function may panic. If this took for granted that it returns, such a caller
+      // couldn't rely on any claim about a draw.
+      values = names.map(name => value_in(columns, row, name))
+      @call_custom(values) returns _ and @call_custom(values)
+    }
   }
 }
 

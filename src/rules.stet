@@ -101,8 +101,17 @@ internal fn Rule.accepts(self, source: Table, row: [Value]) -> Bool {
     :none_of(column, categories) => not categories.has(cell(source, row, column).as_category())
     :when(condition, consequence) =>
       not condition.accepts(source, row) or consequence.accepts(source, row)
-    :custom(columns, passes) => passes(columns.map(column => copy cell(source, row, column)))
+    :custom(columns, _) => @call_custom(columns.map(column => copy cell(source, row, column)))
   }
+}
+
+// This lets a claim ask whether the caller's function returns. It takes the rule and not the
+// function, or the prover couldn't follow it in a program that has no custom rule.
+fn Rule.call_custom(self, values: [Value]) -> Bool {
+  require self is :custom(_, _)
+
+  :custom(_, passes) = self else never
+  passes(values)
 }
 
 fn cell(source: Table, row: [Value], name: Str) -> read Value {

@@ -49,6 +49,11 @@ pub spec fn is_row_of(columns: [Column], row: [Value]) -> Bool {
   }
 }
 
+// This is `==`, for a proof's lists, which have no limit on their size.
+pub spec fn are_equal(a: [Value], b: [Value]) -> Bool {
+  a.size == b.size and every position, value in a { value == b[position] }
+}
+
 // A `row` is an index into the rows, so it counts from 0.
 pub type TableError =
   | no_columns
