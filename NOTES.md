@@ -11,6 +11,9 @@
 3. No tree is split so that a leaf has fewer rows than my minimum.
 4. When I ban copies, no row that I get back equals a row of my table.
 5. I get as many rows as I asked for, or I'm told how many are missing.
+6. Each value is drawn from the leaf that matches its row so far.
+7. A draw gives up only when a row has used all of its tries, and the reasons that I'm given are true.
+8. A table and rules that were accepted never cause a panic, unless my own function does, or my rules are nested deeply enough to fill the stack.
 
 ## Other rules
 - The order names every column exactly once. Drawn rows keep the source's layout, whatever the order.
