@@ -67,7 +67,6 @@ pub fn Proposer.propose(self, edit rng: Rng) -> Proposal {
     proof models.earlier_ranks_find_the_leaf(@model, turn, row, row_ranks)
     donors = @model.donors(position, row_ranks)
     for tried in 1..=donors_per_cell {
-      invariant tried <= donors_per_cell
       invariant donors == @model.matching_leaf(position, row)
 
       donor = rng.choice(donors) else panic("no leaf is empty")

@@ -99,18 +99,14 @@ pub fn grow(columns: [RankedColumn], earlier: [Size], target: Size, limits: Tree
 
   var level_start: Size = 0
   for _ in 0..limits.max_depth {
-    invariant scorer.row_count() == row_count and tree.min_leaf == limits.min_leaf
     invariant tree.asks_only(earlier) and tree.sorts(columns, row_count)
-    invariant level_start <= tree.nodes.size
     invariant every i in level_start..tree.nodes.size { tree.nodes[i] is :leaf(_) }
 
     level_end = tree.nodes.size
     if level_start == level_end { break }
 
     for at in level_start..level_end {
-      invariant scorer.row_count() == row_count and tree.min_leaf == limits.min_leaf
       invariant tree.asks_only(earlier) and tree.sorts(columns, row_count)
-      invariant level_end <= tree.nodes.size
       invariant every i in at..tree.nodes.size { tree.nodes[i] is :leaf(_) }
 
       :leaf(rows) = tree.nodes[at] else panic("the newest level has only leaves")
