@@ -25,6 +25,11 @@ test "a blank category that's alone on its line isn't lost" {
   expect parse(format(towns), [town]).rows == towns.rows
 }
 
+test "in a file of one column, a blank line is a blank cell" {
+  expect format(parse("town\nHull\n\nYork\n\n", [town])) == "town\nHull\n\"\"\nYork\n\"\"\n"
+  expect parse("age\n1\n\n2\n", [age]) fails CsvError.not_a_number(3, "age")
+}
+
 type Finite = F64 where it.is_finite()
 
 test "what's written reads back the same" (people: List<(Finite, Text)>) {
