@@ -37,3 +37,27 @@ test "what's written reads back the same" (people: List<(Finite, Text)>) {
     Table.new([age, town], people.map(((years, name)) => [Value.number(years), :category(name)]))
   expect parse(format(written), [age, town]).rows == written.rows
 }
+
+type Cell = Size where it < 3
+type Width = Size where 1 <= it <= 3
+
+// The text is put together by hand, since our own writer avoids whatever our reader gets wrong.
+test "every row that another program wrote is read, and no other" (
+  picks: List<[Cell; 3]>,
+  width: Width,
+  is_crlf: Bool,
+  has_byte_order_mark: Bool,
+) {
+  cells: List<Text> = ["", " ", "Hull"]
+  columns = List.filled_by(width, at => Column { name: "c{at}", kind: :category })
+  rows = picks.map(row => row[..width].map(pick => cells[pick]))
+
+  line_end = if is_crlf { "\r\n" } else { "\n" }
+  var text: Text = if has_byte_order_mark { "\u{feff}" } else { "" }
+  text.add("{columns.map(column => column.name).join(",")}{line_end}")
+  for row in rows { text.add("{row.join(",")}{line_end}") }
+
+  expected = rows.map(row => row.map(cell => Value.category(cell)))
+  expect parse(text, columns).rows == expected
+  expect parse(text, columns[..1]).rows == expected.map(row => copy row[..1])
+}
