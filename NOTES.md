@@ -26,3 +26,4 @@
 - Drawing stops at the first row that runs out of tries, and the shortfall's reasons count only that row's tries.
 - If no rows were drawn, there's no comparison.
 - In CSV, spaces around a number are ignored, and a whole number that a 64-bit float would change is refused.
+- In a CSV file of one column, every blank line after the header is a blank cell, even at the end. Other blank lines are skipped.

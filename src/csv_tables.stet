@@ -23,11 +23,19 @@ CsvError is Shown {
 
 pub fn parse(text: Str, columns: [Column]) -> Table {
   var reader = csv.named_reader(text, ','), rows = List<List<Value>>()
+  width = reader.names.size
   positions = columns.map(column => {
     reader.names.find(column.name) else fail CsvError.missing_column(column.name)
   })
 
+  // That reader skips blank lines, but in a file of one column, they're its blank cells.
+  if width == 1 { reader = every_line_after(text, reader.row_number) }
+
   while reader.next() {
+    if reader.row.size != width {
+      fail csv.ParseError { line: reader.line, kind: :wrong_cell_count }
+    }
+
     var row = List<Value>()
     for at, column in columns {
       row.push(parse_cell(reader.row[positions[at]], column, reader.line))
@@ -37,6 +45,14 @@ pub fn parse(text: Str, columns: [Column]) -> Table {
   }
 
   Table.new(columns, rows)
+}
+
+// Returns a reader that keeps blank lines, and has already read the header.
+fn every_line_after(text: Str, header_row: Size) -> csv.Reader {
+  var reader = csv.reader_with_blank_lines(text.trim_prefix("\u{feff}"), ',')
+  for _ in 0..header_row { _ = reader.next() }
+
+  reader
 }
 
 fn parse_cell(cell: Str, column: Column, line: Size) -> Value fails CsvError {

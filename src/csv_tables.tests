@@ -30,6 +30,17 @@ test "in a file of one column, a blank line is a blank cell" {
   expect parse("age\n1\n\n2\n", [age]) fails CsvError.not_a_number(3, "age")
 }
 
+test "other blank lines are skipped" {
+  start = each("\n\r\n", "\u{feff}\n")
+  expect format(parse("{start}town\nHull\n", [town])) == "town\nHull\n"
+  expect format(parse("{start}age,town\n\n1,Hull\n\n", [town])) == "town\nHull\n"
+}
+
+expect parse("town\n\nHull, East\n", [town]) fails csv.ParseError {
+  line: 3,
+  kind: :wrong_cell_count,
+}
+
 type Finite = F64 where it.is_finite()
 
 test "what's written reads back the same" (people: List<(Finite, Text)>) {
