@@ -16,6 +16,7 @@ test "a cell that isn't a finite number is refused, with its line" {
 
 test "a whole number is never rounded" {
   expect parse("age\n9007199254740993\n", [age]) fails CsvError.too_many_digits(2, "age")
+  expect parse("age\n9007199254740993.00\n", [age]) fails CsvError.too_many_digits(2, "age")
   expect format(parse("age\n-9007199254740992\n+007\n00\n", [age]))
     == "age\n-9007199254740992\n7\n0\n"
 }
