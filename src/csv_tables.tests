@@ -21,6 +21,26 @@ test "a whole number is never rounded" {
     == "age\n-9007199254740992\n7\n0\n"
 }
 
+type Padding = Size where it <= 2
+
+test "however a whole number is padded, it's written back unchanged or else refused" (
+  number: Int,
+  leading_zeros: Padding,
+  places: Padding?,
+) {
+  sign = if number < 0 { "-" } else { each("", "+") }
+  digits = "{number}".trim_prefix("-")
+  fraction = places.map(count => ".{"0".repeat(count)}") else ""
+  written = " {sign}{"0".repeat(leading_zeros)}{digits}{fraction} "
+
+  ages = parse("age\n{written}\n", [age]) catch CsvError.too_many_digits(_, _) {
+    expect number < -(1 << 53) or number > 1 << 53
+    return
+  }
+
+  expect format(ages) == "age\n{number}\n"
+}
+
 test "a blank category that's alone on its line isn't lost" {
   towns = Table.new([town], [[:category("")], [:category("Hull")]])
   expect parse(format(towns), [town]).rows == towns.rows
