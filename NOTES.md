@@ -25,5 +25,5 @@
 - A value that breaks a rule is drawn again from its leaf, from at most 20 donors in all, and then the row starts again. It starts again at once if the donor's own row breaks a rule on that column, so a rule that selects a part of the source gives rows that look like that part.
 - Drawing stops at the first row that runs out of tries, and the shortfall's reasons count only that row's tries.
 - If no rows were drawn, there's no comparison.
-- In CSV, spaces around a number are ignored, and a whole number that a 64-bit float would change is refused.
+- In CSV, spaces around a number are ignored, and a whole number that would be written back with other digits is refused, even if it ends in `.0`. One with a fraction or an exponent is rounded to the nearest 64-bit float.
 - In a CSV file of one column, every blank line after the header is a blank cell, even at the end. Other blank lines are skipped.

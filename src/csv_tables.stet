@@ -65,10 +65,13 @@ fn parse_cell(cell: Str, column: Column, line: Size) -> Value fails CsvError {
   :number(number)
 }
 
-// A long whole number is usually an id, which rounding would silently turn into another one.
+// A long whole number is usually an id, which rounding would silently turn into another one. One
+// with a fraction or an exponent is a measurement, which is expected to be rounded.
 fn is_rounded_whole_number(written: Str, number: F64) -> Bool {
-  digits = written[written.skip(0, ascii_set("+-0"))..]
+  (whole, fraction) = written.cut('.')
+  digits = whole[whole.skip(0, ascii_set("+-0"))..]
   number != 0.0
+    and (fraction else "").bytes.all(byte => byte == '0')
     and digits.bytes.all(byte => byte.is_digit())
     and digits != number.abs().without_exponent()
 }

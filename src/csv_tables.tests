@@ -21,6 +21,17 @@ test "a whole number is never rounded" {
     == "age\n-9007199254740992\n7\n0\n"
 }
 
+test "a measurement is rounded to the nearest float" {
+  (written, nearest) = each(
+    ("9007199254740993.5", "9007199254740994"),
+    ("9.007199254740993e15", "9007199254740992"),
+    ("6.0e23", "6e+23"),
+    ("0.50", "0.5"),
+  )
+
+  expect format(parse("age\n{written}\n", [age])) == "age\n{nearest}\n"
+}
+
 type Padding = Size where it <= 2
 
 test "however a whole number is padded, it's written back unchanged or else refused" (
