@@ -1,0 +1,21 @@
+// Searching a whole list for each row would take these tests far past their time limit.
+
+import lookalike { Column, Model, Rule, Table, Value }
+
+fn sku(number: Int) -> Text { "sku-{number.zero_pad(6)}" }
+
+// Its source has the products 0 to 9.
+fn sales_model() -> Model {
+  rows: List<List<Value>> = List.filled_by(10, number => [Value.category(sku(number))])
+  lookalike.learn(Table.new([Column { name: "sku", kind: :category }], rows), ["sku"])
+}
+
+// Lists 100,000 products, with the source's 0 to 4 in the middle.
+fn catalog() -> List<Text> {
+  List.filled_by(100_000, at => sku(if 50_000 <= at < 50_005 { at - 50_000 } else { at + 10 }))
+}
+
+test "a draw that keeps to a long catalog isn't slow" {
+  drawn = lookalike.draw(sales_model(), 50_000, [Rule.one_of("sku", catalog())]).drawn
+  expect drawn.categories(0).all(product => product < sku(5))
+}
