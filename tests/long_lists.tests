@@ -19,3 +19,17 @@ test "a draw that keeps to a long catalog isn't slow" {
   drawn = lookalike.draw(sales_model(), 50_000, [Rule.one_of("sku", catalog())]).drawn
   expect drawn.categories(0).all(product => product < sku(5))
 }
+
+test "no kind of rule is slowed by a long list, wherever the list is in it" {
+  (listed, unlisted) = (Rule.one_of("sku", catalog()), Rule.none_of("sku", catalog()))
+  (all, nothing) = (Rule.none_of("sku", []), Rule.one_of("sku", []))
+  (rule, wants_listed) = each(
+    (unlisted, false),
+    (Rule.when(listed, nothing), false),
+    (Rule.when(all, listed), true),
+    (Rule.when(all, :when(unlisted, nothing)), true),
+  )
+
+  drawn = lookalike.draw(sales_model(), 50_000, [rule]).drawn
+  expect drawn.categories(0).all(product => (product < sku(5)) == wants_listed)
+}
