@@ -222,8 +222,7 @@ fn try_row(proposer: Proposer, banned: RowSet, options: DrawOptions, edit rng: R
 
   match take proposer.propose(edit rng) {
     :row(row) => {
-      objection = objection_to(row, proposer.model.source, proposer.rules, banned, options)
-        else return :passed(row)
+      objection = objection_to(row, proposer, banned, options) else return :passed(row)
       :rejected(objection)
     }
     :stopped_by_rule(index) => :rejected(:broke_rule(index))
@@ -233,18 +232,18 @@ fn try_row(proposer: Proposer, banned: RowSet, options: DrawOptions, edit rng: R
 // Every rule is tested here on the finished row, whatever was tested while it was being built.
 fn objection_to(
   row: [Value],
-  source: Table,
-  rules: [Rule],
+  proposer: Proposer,
   banned: RowSet,
   options: DrawOptions,
 ) -> Objection? {
+  spec source = proposer.model.source
+  spec rules = proposer.rules
   proved require tables.is_row_of(source.columns, row) and is_the_ban(banned, source, options)
-  proved require every rule in rules { rule.suits(source.columns) }
   claim (result is none) == is_acceptable(row, source, rules, options)
   claim if result is some(objection) { objection.is_true_of(row, source, rules, options) }
 
-  for index, rule in rules {
-    if not rule.accepts(source, row) { return :broke_rule(index) }
+  for index in 0..proposer.rules.size {
+    if not proposer.passes(index, row) { return :broke_rule(index) }
   }
 
   proof row_sets.agrees_with_search(banned, if options.ban_copies { source.rows } else { [] }, row)

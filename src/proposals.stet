@@ -2,7 +2,7 @@
 
 import random { Rng }
 import ./models { Model }
-import ./rules { Rule }
+import ./rules { Lookup, Rule }
 import ./tables { Value }
 
 // How many donors a cell may try before its row is given up. Without these second chances, a row
@@ -12,10 +12,14 @@ const donors_per_cell = 20
 pub type Proposer {
   pub readonly model: read Model,
   pub readonly rules: [Rule],
+  // There's one for each rule.
+  lookups: List<Lookup>,
   // For each column, the indexes of the rules that can first be tested once it's drawn.
   due: List<List<Size>>,
 }
   claim every rule in @rules { rule.suits(@model.source.columns) }
+  claim @lookups.size == @rules.size
+    and every index, lookup in @lookups { lookup.is_for(@rules[index]) }
   claim @due.size == @model.source.columns.size
 
   // No rule is tested on a column that hasn't been drawn yet.
@@ -44,7 +48,15 @@ pub fn Proposer.new(model: Model, rules: [Rule]) -> Proposer {
     due[last].push(index)
   }
 
-  Proposer { model, rules, due }
+  Proposer { model, rules, lookups: rules.map(rule => Lookup.new(rule)), due }
+}
+
+// Whether a row passes the rule at this index.
+pub fn Proposer.passes(self, index: Size, row: [Value]) -> Bool {
+  proved require index < @rules.size and tables.is_row_of(@model.source.columns, row)
+  claim result == @rules[index].is_met_by(@model.source.columns, row)
+
+  @rules[index].accepts(@lookups[index], @model.source, row)
 }
 
 // Fills in a row in the model's order. Each value comes from a donor, which is a random source row
@@ -96,7 +108,7 @@ fn Proposer.broken_rule(self, position: Size, row: [Value]) -> Size? {
       and not @rules[index].is_met_by(@model.source.columns, row)
   }
 
-  @due[position].first_where(index => not @rules[index].accepts(@model.source, row))
+  @due[position].first_where(index => not @passes(index, row))
 }
 
 // Whether the trees can give a row that breaks the rule.

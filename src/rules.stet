@@ -1,6 +1,6 @@
 // The user's rules, and what it means for a row to pass one.
 
-part rule_meanings
+part rule_lookups, rule_meanings
 
 import ./tables { Column, Kind, Table, Value }
 
@@ -85,11 +85,12 @@ pub fn Rule.allows(self, source: Table, row: [Value]) -> Bool {
 
   @validate(source) catch e { panic("{e}") }
   if not source.fits(row) { panic("the row doesn't fit the table's columns") }
-  @accepts(source, row)
+  @accepts(:empty, source, row)  // For one row, sets would cost more than they save.
 }
 
 // Like `allows`, for a rule and a row that are already known to suit the table.
-internal fn Rule.accepts(self, source: Table, row: [Value]) -> Bool {
+internal fn Rule.accepts(self, lookup: Lookup, source: Table, row: [Value]) -> Bool {
+  proved require lookup.is_for(self)
   proved require @suits(source.columns) and tables.is_row_of(source.columns, row)
   claim result == @is_met_by(source.columns, row)
 
@@ -97,10 +98,11 @@ internal fn Rule.accepts(self, source: Table, row: [Value]) -> Bool {
     :compare(left, relation, right) =>
       relation.holds(cell(source, row, left), cell(source, row, right))
     :limit(column, relation, number) => relation.holds(cell(source, row, column), :number(number))
-    :one_of(column, categories) => categories.has(cell(source, row, column).as_category())
-    :none_of(column, categories) => not categories.has(cell(source, row, column).as_category())
-    :when(condition, consequence) =>
-      not condition.accepts(source, row) or consequence.accepts(source, row)
+    :one_of(column, categories) => lookup.finds(categories, cell(source, row, column).as_category())
+    :none_of(column, categories) =>
+      not lookup.finds(categories, cell(source, row, column).as_category())
+    :when(condition, consequence) => not condition.accepts(lookup.for_condition(), source, row)
+      or consequence.accepts(lookup.for_consequence(), source, row)
     :custom(columns, _) => @call_custom(columns.map(column => copy cell(source, row, column)))
   }
 }
