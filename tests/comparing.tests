@@ -1,4 +1,4 @@
-import lookalike
+import lookalike { Column, Comparison, DrawOptions, Table, TreeLimits }
 import ./samples { room, stays_model }
 
 test "each column of a large draw is close to the source's" {
@@ -18,9 +18,8 @@ test "there's no comparison without rows" {
 }
 
 fn start_and_end(max_depth: Size) -> lookalike.PairComparison {
-  model = lookalike.learn(samples.stays(), ["room", "price", "start", "end"], lookalike.TreeLimits {
-    max_depth,
-  })
+  model =
+    lookalike.learn(samples.stays(), ["room", "price", "start", "end"], TreeLimits { max_depth })
 
   comparison = lookalike.draw(model, 3000).comparison else panic("rows were drawn")
   [_, _, _, _, _, last] = comparison.pairs else panic("four columns make six pairs")
@@ -32,4 +31,20 @@ test "a pair's distance tells a learned table from a shuffled one" {
   expect learned.first == "start" and learned.second == "end"
   expect learned.distance < 0.05 and learned.distance_if_shuffled > 0.75
   expect (shuffled.distance - shuffled.distance_if_shuffled).abs() < 0.03
+}
+
+// Each town of the source has its own postcode, and so with copies banned, no drawn town has.
+fn mismatched_towns(town_count: Size) -> Comparison {
+  source = Table.new(
+    [Column { name: "town", kind: :category }, Column { name: "postcode", kind: :category }],
+    List.filled_by(town_count, at => [:category("town {at}"), :category("P{at}")]),
+  )
+
+  model = lookalike.learn(source, ["town", "postcode"], TreeLimits { max_depth: 0 })
+  lookalike.draw(model, 50, [], DrawOptions { ban_copies: true }).comparison
+    else panic("rows were drawn")
+}
+
+test "a pair with nothing in common has a distance of 1" {
+  expect mismatched_towns(9).pairs[0].distance == 1.0
 }
