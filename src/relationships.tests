@@ -46,3 +46,14 @@ test "the distances agree with their definition" (
   found = distances(columns[0], columns[1])
   expect found.0.is_near(from_drawn, 1e-12) and found.1.is_near(from_shuffled, 1e-12)
 }
+
+test "a distance is exactly 0 for the same shares, and exactly 1 for nothing in common" (
+  first: u8,
+  others: List<u8>,
+) {
+  groups = (others + [first]).map(group => Size(group))
+  same = Grouped { source: groups, drawn: groups + groups + groups }
+  apart = Grouped { source: groups, drawn: same.drawn.map(group => Size(group + 1)) }
+  expect distances(same, same).0 == 0.0
+  expect distances(same, apart).0 == 1.0
+}

@@ -48,3 +48,11 @@ fn mismatched_towns(town_count: Size) -> Comparison {
 test "a pair with nothing in common has a distance of 1" {
   expect mismatched_towns(9).pairs[0].distance == 1.0
 }
+
+test "every distance is from 0 to 1, whatever the shares round to" {
+  comparison = mismatched_towns(each(2..60))
+  expect comparison.columns.all(column => 0.0 <= column.distance <= 1.0)
+  expect comparison.pairs.all(
+    pair => pair.distance == 1.0 and 0.0 <= pair.distance_if_shuffled <= 1.0
+  )
+}
