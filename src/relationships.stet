@@ -95,23 +95,25 @@ fn index_of(category: Str, known: Set<Text>) -> Size {
 }
 
 // Returns the source's distance from the drawn rows, and from independent columns. Shares add up to
-// 1, so it's enough to total what each lacks of the combinations that the source has.
+// 1, so it's enough to total what each lacks of the combinations that the source has. The totals
+// are in source rows, because rounded shares could add up to more than 1.
 fn distances(first: Grouped, second: Grouped) -> (F64, F64) {
   proved require first.source.size == second.source.size and first.drawn.size == second.drawn.size
 
-  (first_shares, second_shares) = (shares(first.source), shares(second.source))
-  drawn_shares = joint_shares(first.drawn, second.drawn)
+  (source_size, drawn_size) = (F64(first.source.size), F64(first.drawn.size))
+  (first_counts, second_counts) = (counts(first.source), counts(second.source))
+  drawn_counts = joint_counts(first.drawn, second.drawn)
 
   var from_drawn = 0.0, from_shuffled = 0.0
-  for (a, b), share in joint_shares(first.source, second.source) {
-    from_drawn += max(0.0, share - (drawn_shares.get((a, b)) else 0.0))
-    from_shuffled += max(0.0, share - first_shares[a] * second_shares[b])
+  for (a, b), count in joint_counts(first.source, second.source) {
+    from_drawn += max(0.0, count - (drawn_counts.get((a, b)) else 0.0) * source_size / drawn_size)
+    from_shuffled += max(0.0, count - first_counts[a] * second_counts[b] / source_size)
   }
 
-  (from_drawn, from_shuffled)
+  (from_drawn / source_size, from_shuffled / source_size)
 }
 
-fn shares(groups: [Size]) -> Map<Size, F64> {
+fn counts(groups: [Size]) -> Map<Size, F64> {
   claim every group in groups { result.has(group) }
 
   var totals = Map<Size, F64>()
@@ -121,16 +123,10 @@ fn shares(groups: [Size]) -> Map<Size, F64> {
     totals.get_or_insert(group, 0.0) += 1.0
   }
 
-  for _, edit total in totals {
-    invariant every group in groups { totals.has(group) }
-
-    total /= F64(groups.size)
-  }
-
   totals
 }
 
-fn joint_shares(first: [Size], second: [Size]) -> Map<(Size, Size), F64> {
+fn joint_counts(first: [Size], second: [Size]) -> Map<(Size, Size), F64> {
   proved require first.size == second.size
   claim every pair, _ in result { first.has(pair.0) and second.has(pair.1) }
 
@@ -139,12 +135,6 @@ fn joint_shares(first: [Size], second: [Size]) -> Map<(Size, Size), F64> {
     invariant every pair, _ in totals { first.has(pair.0) and second.has(pair.1) }
 
     totals.get_or_insert((group, second[row]), 0.0) += 1.0
-  }
-
-  for _, edit total in totals {
-    invariant every pair, _ in totals { first.has(pair.0) and second.has(pair.1) }
-
-    total /= F64(first.size)
   }
 
   totals
