@@ -97,6 +97,7 @@ pub fn draw(
 
   claim fails RuleError == any rule in rules { not rule.suits(model.source.columns) }
   claim if succeeds { keeps_promises(result.drawn, model.source, rules, options) }
+  claim if succeeds { (result.comparison is none) == result.drawn.rows.is_empty() }
   claim if succeeds {
     every row in result.drawn.rows { model.can_give(row) }
   }
@@ -115,6 +116,7 @@ pub fn draw_up_to(
 ) -> Sample fails RuleError {
   claim succeeds == every rule in rules { rule.suits(model.source.columns) }
   claim if succeeds { keeps_promises(result.drawn, model.source, rules, options) }
+  claim if succeeds { (result.comparison is none) == result.drawn.rows.is_empty() }
   claim if succeeds {
     every row in result.drawn.rows { model.can_give(row) }
   }
