@@ -21,6 +21,9 @@ pub type Proposer {
   claim @lookups.size == @rules.size
     and every index, lookup in @lookups { lookup.is_for(@rules[index]) }
   claim @due.size == @model.source.columns.size
+  claim every indexes in @due {
+    every index in indexes { index < @rules.size }
+  }
 
   // No rule is tested on a column that hasn't been drawn yet.
   claim every turn, position in @model.order {
