@@ -47,18 +47,21 @@ fn compare_numbers(name: Str, take source: List<F64>, take drawn: List<F64>) -> 
   source.sort()
   drawn.sort()
 
-  // Every drawn number is one of the source's, so the widest gap is at one of those.
+  // The source's running share is furthest ahead at one of its own numbers, and furthest behind
+  // just before one.
   var distance = 0.0
-  for number in source {
-    distance = max(distance, (share_up_to(source, number) - share_up_to(drawn, number)).abs())
+  for at, number in source {
+    drawn_below = drawn.partition_point(other => other < number)
+    drawn_up_to = drawn.partition_point(other => other <= number)
+    ahead = fraction(at + 1, source) - fraction(drawn_up_to, drawn)
+    behind = fraction(drawn_below, drawn) - fraction(at, source)
+    distance = max(distance, max(ahead, behind))
   }
 
   ColumnComparison { name, distance, details: :numbers(summarize(source), summarize(drawn)) }
 }
 
-fn share_up_to(ascending: [F64], limit: F64) -> F64 {
-  F64(ascending.partition_point(number => number <= limit)) / F64(ascending.size)
-}
+fn fraction(count: Int, numbers: [F64]) -> F64 { F64(count) / F64(numbers.size) }
 
 spec fn can_summarize(numbers: [F64]) -> Bool {
   numbers.size > 0 and every number in numbers { number.is_finite() }

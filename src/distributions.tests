@@ -24,6 +24,12 @@ test "numbers are compared by the widest gap between their running shares" {
 expect compare_numbers("age", [1.0, 2.0], [2.0, 1.0, 1.0, 2.0]).distance == 0.0
 expect compare_numbers("age", [1.0, 2.0, 2.0, 2.0], [1.0]).distance == 0.75
 
+test "drawn numbers that the source lacks count, wherever they lie" {
+  expect compare_numbers("age", [5.0], [each(4.0, 6.0)]).distance == 1.0
+  expect compare_numbers("age", [1.0, 2.0], [0.0, 0.5]).distance == 1.0
+  expect compare_numbers("age", [0.0, 9.0, 9.0, 9.0], [5.0]).distance == 0.75
+}
+
 test "the largest numbers don't overflow a summary" {
   huge = F64.max_value()
   balanced = summarize([-huge, huge])
@@ -77,4 +83,20 @@ test "both distances agree with their definitions" (
     drawn.map(digit => names[digit][..]),
   )
   expect (categories.distance - variation).abs() < 1e-12
+}
+
+test "the distance of numbers agrees with its definition, whatever was drawn" (
+  source: List<Digit>,
+  drawn: List<Digit>,
+) {
+  if source.is_empty() or drawn.is_empty() { return }
+
+  var widest_gap = 0.0
+  for at in 0..10 {
+    gap = share_of(source, digit => digit <= at) - share_of(drawn, digit => digit <= at)
+    widest_gap = max(widest_gap, gap.abs())
+  }
+
+  numbers = compare_numbers("n", source.map(digit => F64(digit)), drawn.map(digit => F64(digit)))
+  expect numbers.distance == widest_gap
 }

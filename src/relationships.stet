@@ -1,6 +1,7 @@
 // Compares how each two columns go together. Shuffling keeps every column's own distribution, so
 // only this can tell a good draw from nonsense.
 
+import ./nearest
 import ./tables { Table }
 
 // Numbers are counted in this many bands, which have about equal shares of the source.
@@ -65,12 +66,19 @@ fn group_numbers(source: [F64], drawn: [F64]) -> Grouped {
 }
 
 // Equal numbers go by the middle of their run, so that a common one doesn't hide its rare
-// neighbors.
+// neighbors. One that the source lacks goes with the nearest, since it could otherwise fall in a
+// band that has none of the source.
 fn band_of(number: F64, ascending: [F64]) -> Size {
   proved require ascending.size > 0
 
-  run_start = ascending.partition_point(other => other < number)
-  run_end = ascending.partition_point(other => other <= number)
+  var run_start = ascending.partition_point(other => other < number)
+  var run_end = ascending.partition_point(other => other <= number)
+  if run_start == run_end {
+    own = ascending[nearest.index_in(ascending, number)]
+    run_start = ascending.partition_point(other => other < own)
+    run_end = ascending.partition_point(other => other <= own)
+  }
+
   (run_start + run_end) * band_count / (2 * ascending.size)
 }
 

@@ -16,6 +16,13 @@ test "a rare number on either side of a common one has its own band" {
   expect group_numbers(List.filled(98, 1.0) + [0.0, 2.0], [0.0, 1.0, 2.0]).drawn == [0, 2, 4]
 }
 
+test "a number that the source lacks is in the band of the nearest that it has" {
+  numbers = List.filled_by(10, at => F64(at))
+  expect group_numbers(numbers, [-5.0, 1.4, 1.6, 9.5, 1e300]).drawn == [0, 0, 1, 4, 4]
+  expect group_numbers([0.0, 0.0, 10.0, 10.0], [-1.0, 4.0, 6.0, 11.0])
+    == Grouped { source: [1, 1, 3, 3], drawn: [1, 1, 3, 3] }
+}
+
 expect group_categories(["b", "a", "b"], ["a"]) == Grouped { source: [0, 1, 0], drawn: [1] }
 
 fn share_of(rows: [[Group; 2]], matches: fn([Group; 2]) -> Bool) -> F64 {
