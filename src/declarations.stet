@@ -1,0 +1,88 @@
+// The columns that the user declares to follow from earlier ones.
+
+import ./decimals
+import ./tables { Table, Value }
+
+// A declaration names its columns.
+pub type Declaration =
+  // A column of numbers whose tree learns its value minus the base's.
+  | gap(column: Text, base: Text)
+
+pub fn Declaration.column(self) -> Str {
+  match self {
+    :gap(column, _) => column
+  }
+}
+
+// An `input` may be a gap's base. A `row` is an index into the rows, so it counts from 0.
+pub type DeclarationError =
+  | no_such_column(Text)
+  | declared_twice(Text)
+  | no_such_input(column: Text, input: Text)
+  | input_not_earlier(column: Text, input: Text)
+  | gap_with_categories(column: Text, base: Text)
+  | gap_not_finite(column: Text, row: Size)
+
+DeclarationError is Shown {
+  fn text(self) -> Text {
+    match self {
+      :no_such_column(column) => "{column} is declared, but isn't a column"
+      :declared_twice(column) => "{column} is declared twice"
+      :no_such_input(column, input) => "{column} follows from {input}, which isn't a column"
+      :input_not_earlier(column, input) => {
+        "{column} follows from {input}, which isn't earlier in the order"
+      }
+      :gap_with_categories(column, base) => "{column} is a gap from {base}, so both must be numbers"
+      :gap_not_finite(column, row) => "the gap of {column} isn't finite in the row at index {row}"
+    }
+  }
+}
+
+// How a column gets its values. Other columns are given by their positions in the source.
+pub type Plan = undeclared | gap(base: Size)
+
+// Returns a plan for each of the source's columns. `order` has the position of each, once.
+pub fn resolve(source: Table, order: [Size], declarations: [Declaration]) -> List<Plan>
+    fails DeclarationError {
+  var plans = List.filled(source.columns.size, Plan.undeclared)
+  for declaration in declarations {
+    column = declaration.column()
+    position = source.position(column) else fail :no_such_column(column)
+    if plans[position] is not :undeclared { fail :declared_twice(column) }
+
+    turn = order.find(position) else panic("the order has every column")
+    plans[position] = plan_for(declaration, source, position, order[..turn])
+  }
+
+  plans
+}
+
+fn plan_for(declaration: Declaration, source: Table, position: Size, earlier: [Size]) -> Plan
+    fails DeclarationError {
+  match declaration {
+    :gap(column, base_name) => {
+      base = find_input(source, earlier, column, base_name)
+      if source.columns[position].kind != :number or source.columns[base].kind != :number {
+        fail :gap_with_categories(column, base_name)
+      }
+
+      if gaps_in(source, position, base).find_where(gap => not gap.is_finite()) is some(row) {
+        fail :gap_not_finite(column, row)
+      }
+
+      :gap(base)
+    }
+  }
+}
+
+fn find_input(source: Table, earlier: [Size], column: Str, input: Str) -> Size
+    fails DeclarationError {
+  position = source.position(input) else fail :no_such_input(column, input)
+  if not earlier.has(position) { fail :input_not_earlier(column, input) }
+  position
+}
+
+// Returns each row's gap. Both columns have to be of numbers.
+pub fn gaps_in(rows: Table, position: Size, base: Size) -> List<F64> {
+  rows.rows.map(row => decimals.gap(row[base].as_number(), row[position].as_number()))
+}
