@@ -7,6 +7,7 @@ pub module
 import csv
 import ./src/comparisons
 import ./src/csv_tables
+import ./src/declarations
 import ./src/distributions
 import ./src/drawing
 import ./src/models
@@ -28,6 +29,8 @@ pub type Model = models.Model
 pub type TreeLimits = trees.TreeLimits
 pub type LeafSize = trees.LeafSize
 pub type LearnError = models.LearnError
+pub type Declaration = declarations.Declaration
+pub type DeclarationError = declarations.DeclarationError
 
 pub type Rule = rules.Rule
 pub type Relation = rules.Relation
@@ -79,6 +82,17 @@ pub fn learn(take source: Table, order: [Text], limits: TreeLimits = TreeLimits 
   }
 
   models.learn(source, order, limits)
+}
+
+// Like `learn`, but the declared columns follow from earlier ones. It's a call of its own so that
+// callers of `learn` have no new failure to handle.
+pub fn learn_with(
+  take source: Table,
+  order: [Text],
+  declared: [Declaration],
+  limits: TreeLimits = TreeLimits {},
+) -> Model fails LearnError | DeclarationError {
+  models.learn_with(source, order, declared, limits)
 }
 
 // Draws exactly `count` rows that pass the rules, or else fails with the shortfall.

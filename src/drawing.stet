@@ -28,16 +28,24 @@ pub type Objection = broke_rule(Size) | copied_source
 pub data Shortfall {
   requested: Size,
   missing: Size,
-  // Counts the tries at the row that couldn't be drawn, each under its first objection.
+  // Each try at the row that couldn't be drawn is counted once, under its first reason.
   objections: Map<Objection, Int>,
+  // By a declared column's name, the tries that gave it a number that isn't finite, a value of the
+  // wrong kind, or a category that the source's column lacks. This isn't a case of Objection,
+  // since a program that declares nothing may match on all of those.
+  bad_values: Map<Text, Int> = Map(),
 }
 
 Shortfall is Shown {
   fn text(self) -> Text {
-    reasons = @objections.map((objection, tries) => match objection {
+    var reasons = @objections.map((objection, tries) => match objection {
       :broke_rule(index) => "{tries} broke the rule at index {index}"
       :copied_source => "{tries} copied a source row"
     })
+
+    for column, tries in @bad_values {
+      reasons.push("{tries} gave {column} a value that it can't hold")
+    }
 
     "{@missing} of {@requested} rows are missing, because max_tries ran out: {reasons.join(", ")}"
   }
@@ -117,34 +125,37 @@ pub fn draw_rows(
   for rule in rules { rule.validate(model.source) }
 
   banned = RowSet.new(if options.ban_copies { model.source.rows } else { [] })
-  (rows, objections) = collect_rows(Proposer.new(model, rules), banned, count, options)
+  (rows, tally) = collect_rows(Proposer.new(model, rules), banned, count, options)
   missing = count - rows.size
-  shortfall = objections.map(counts => Shortfall { requested: count, missing, objections: counts })
+  shortfall = tally.map(counts => Shortfall {
+    requested: count,
+    missing,
+    objections: counts.objections,
+    bad_values: counts.bad_values,
+  })
+
   (model.source.with_rows(rows), shortfall)
 }
 
-// Returns the rows up to the first that's given up, and the objections to that one.
+// Returns the rows up to the first that's given up, and the tally of that one's tries.
 fn collect_rows(
   proposer: Proposer,
   banned: RowSet,
   count: Size,
   options: DrawOptions,
-) -> (List<List<Value>>, Map<Objection, Int>?) {
+) -> (List<List<Value>>, Tally?) {
   proved require is_the_ban(banned, proposer.model.source, options)
   claim result.0.size <= count and (result.1 is none) == (result.0.size == count)
   claim every row in result.0 { may_return(row, proposer.model, proposer.rules, options) }
-  claim if result.1 is some(objections) {
-    explains_giving_up(objections, proposer.model, proposer.rules, options)
-  }
+  claim if result.1 is some(tally) { tally.is_sound(proposer.model, proposer.rules, options) }
 
   // What's drawn at an index depends neither on the count nor on the batches.
   claim every index, row in result.0 {
     draw_row(proposer, banned, options, index) is :found(own) and identical(own, row)
   }
 
-  claim if result.1 is some(objections) {
-    draw_row(proposer, banned, options, result.0.size) is :gave_up(own)
-      and identical(own, objections)
+  claim if result.1 is some(tally) {
+    draw_row(proposer, banned, options, result.0.size) is :gave_up(own) and identical(own, tally)
   }
 
   var rows = List<List<Value>>()
@@ -162,7 +173,7 @@ fn collect_rows(
 
       match take search {
         :found(row) => rows.push(row)
-        :gave_up(objections) => return (rows, objections)
+        :gave_up(tally) => return (rows, tally)
       }
     }
   }
@@ -170,8 +181,9 @@ fn collect_rows(
   (rows, none)
 }
 
-type Search = found(List<Value>) | gave_up(Map<Objection, Int>)
-type Try = passed(List<Value>) | rejected(Objection)
+data Tally { objections: Map<Objection, Int>, bad_values: Map<Text, Int> }
+type Search = found(List<Value>) | gave_up(Tally)
+type Try = passed(List<Value>) | rejected(Objection) | bad_value(column: Text)
 
 fn draw_row(proposer: Proposer, banned: RowSet, options: DrawOptions, index: Int) -> Search {
   proved require is_the_ban(banned, proposer.model.source, options)
@@ -180,21 +192,30 @@ fn draw_row(proposer: Proposer, banned: RowSet, options: DrawOptions, index: Int
   // It gives up only after that many real tries, of which none passed.
   claim if result is :gave_up(_) {
     try_row.calls.size == options.max_tries
-      and every try_row returned outcome { outcome is :rejected(_) }
+      and every try_row returned outcome { outcome is not :passed(_) }
   }
 
   // Each count is of the tries that met that objection.
-  claim if result is :gave_up(objections) {
+  claim if result is :gave_up(tally) {
     every objection: Objection {
-      (objections.get(objection) else 0)
+      (tally.objections.get(objection) else 0)
         == try_row.calls.count(call => call.result is some(:rejected(met)) and met == objection)
     }
   }
 
-  var rng = random.stream(options.seed, index), objections = Map<Objection, Int>()
+  claim if result is :gave_up(tally) {
+    every column: Text {
+      (tally.bad_values.get(column) else 0)
+        == try_row.calls.count(call => call.result is some(:bad_value(met)) and met == column)
+    }
+  }
+
+  var rng = random.stream(options.seed, index)
+  var objections = Map<Objection, Int>(), bad_values = Map<Text, Int>()
   for tried in 0..options.max_tries {
-    invariant try_row.calls.size == tried and objections.values().sum() == tried
-    invariant every try_row returned outcome { outcome is :rejected(_) }
+    invariant try_row.calls.size == tried
+    invariant objections.values().sum() + bad_values.values().sum() == tried
+    invariant every try_row returned outcome { outcome is not :passed(_) }
     invariant every objection, tries in objections {
       0 < tries <= tried and objection.can_arise(proposer.model, proposer.rules, options)
     }
@@ -204,13 +225,19 @@ fn draw_row(proposer: Proposer, banned: RowSet, options: DrawOptions, index: Int
         == try_row.calls.count(call => call.result is some(:rejected(met)) and met == objection)
     }
 
+    invariant every column: Text {
+      (bad_values.get(column) else 0)
+        == try_row.calls.count(call => call.result is some(:bad_value(met)) and met == column)
+    }
+
     match take try_row(proposer, banned, options, edit rng) {
       :passed(row) => return :found(row)
       :rejected(objection) => objections.increment(objection)
+      :bad_value(column) => bad_values.increment(column)
     }
   }
 
-  :gave_up(objections)
+  :gave_up(Tally { objections, bad_values })
 }
 
 fn try_row(proposer: Proposer, banned: RowSet, options: DrawOptions, edit rng: Rng) -> Try {
@@ -218,6 +245,7 @@ fn try_row(proposer: Proposer, banned: RowSet, options: DrawOptions, edit rng: R
   claim match result {
     :passed(row) => may_return(row, proposer.model, proposer.rules, options)
     :rejected(objection) => objection.can_arise(proposer.model, proposer.rules, options)
+    :bad_value(_) => true
   }
 
   match take proposer.propose(edit rng) {
@@ -226,6 +254,7 @@ fn try_row(proposer: Proposer, banned: RowSet, options: DrawOptions, edit rng: R
       :rejected(objection)
     }
     :stopped_by_rule(index) => :rejected(:broke_rule(index))
+    :stopped_by_value(position) => :bad_value(proposer.model.source.columns[position].name)
   }
 }
 
@@ -257,8 +286,12 @@ spec fn is_the_ban(banned: RowSet, source: Table, options: DrawOptions) -> Bool 
 spec fn Search.is_sound(self, model: Model, rules: [Rule], options: DrawOptions) -> Bool {
   match self {
     :found(row) => may_return(row, model, rules, options)
-    :gave_up(objections) => explains_giving_up(objections, model, rules, options)
+    :gave_up(tally) => tally.is_sound(model, rules, options)
   }
+}
+
+spec fn Tally.is_sound(self, model: Model, rules: [Rule], options: DrawOptions) -> Bool {
+  explains_giving_up(@objections, model, rules, options)
 }
 
 spec fn may_return(row: [Value], model: Model, rules: [Rule], options: DrawOptions) -> Bool {

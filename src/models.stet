@@ -3,7 +3,10 @@
 part model_proofs
 
 import parallel
+import ./decimals
+import ./declarations { Declaration, DeclarationError, Plan }
 import ./ranks { RankedColumn }
+import ./scales { Scale }
 import ./tables { Table, Value }
 import ./trees { LeafSize, Tree, TreeLimits }
 
@@ -14,12 +17,17 @@ pub type Model {
   pub readonly order: List<Size>,
   pub readonly min_leaf: LeafSize,
   // These two are indexed by a column's position in the source.
-  ranked: List<RankedColumn>,
+  plans: List<Plan>,
   trees: List<Tree>,
+  // These two have an item for each column's values, and then one for each column's gaps. The
+  // second is empty except for a gap column, and an undeclared column needs no scale.
+  ranked: List<RankedColumn>,
+  scales: List<Scale>,
 }
   claim @source.rows.size > 0 and is_order_of(@source, @order)
-  claim @ranked.size == @source.columns.size and @trees.size == @source.columns.size
-  claim every position, column in @ranked { column.stands_for(@source, position) }
+  claim @plans.size == @source.columns.size and @trees.size == @source.columns.size
+  claim @ranked.size == 2 * @plans.size and @scales.size == 2 * @plans.size
+  claim every position in 0..@plans.size { @ranked[position].stands_for(@source, position) }
   claim every tree in @trees {
     tree.min_leaf == @min_leaf and tree.sorts(@ranked, @source.rows.size)
   }
@@ -111,14 +119,67 @@ pub fn learn(take source: Table, names: [Text], limits: TreeLimits) -> Model fai
   order = resolve_order(source, names)
   if source.rows.is_empty() { fail :no_rows }
 
-  ranked = parallel.filled_by(source.columns.size, position => ranks.rank_column(source, position))
-  prove every column in ranked { column.has_rows(source.rows.size) }
-  grown = parallel.filled_by(source.columns.size, position => {
-    turn = order.find(position) else panic("the order has every column")
-    trees.grow(ranked, order[..turn], position, limits)
+  plans = List.filled(source.columns.size, Plan.undeclared)
+  grow_model(source, order, plans, limits)
+}
+
+pub fn learn_with(
+  take source: Table,
+  names: [Text],
+  declared: [Declaration],
+  limits: TreeLimits,
+) -> Model fails LearnError | DeclarationError {
+  order = resolve_order(source, names)
+  if source.rows.is_empty() { fail LearnError.no_rows }
+
+  plans = declarations.resolve(source, order, declared)
+  grow_model(source, order, plans, limits)
+}
+
+fn grow_model(
+  take source: Table,
+  take order: List<Size>,
+  take plans: List<Plan>,
+  limits: TreeLimits,
+) -> Model {
+  width = source.columns.size
+  ranked = parallel.filled_by(2 * width, at => {
+    if at < width { return ranks.rank_column(source, at) }
+    ranks.rank_numbers(source_gaps(source, plans, at - width))
   })
 
-  Model { source, order, min_leaf: limits.min_leaf, ranked, trees: grown }
+  scales = parallel.filled_by(2 * width, at => {
+    if at >= width {
+      Scale.of_numbers(source_gaps(source, plans, at - width), ranked[at].ranks)
+    } else if plans[at] is :undeclared {
+      Scale.empty()
+    } else {
+      Scale.of_column(source, at, ranked[at].ranks)
+    }
+  })
+
+  grown = parallel.filled_by(width, position => {
+    turn = order.find(position) else panic("the order has every column")
+    target = if plans[position] is :gap(_) { width + position } else { position }
+    trees.grow(ranked, known_from(plans, order[..turn]), target, limits)
+  })
+
+  Model { source, order, min_leaf: limits.min_leaf, plans, trees: grown, ranked, scales }
+}
+
+// There are none unless it's a gap column.
+fn source_gaps(source: Table, plans: [Plan], position: Size) -> List<F64> {
+  if plans[position] is :gap(base) { declarations.gaps_in(source, position, base) } else { [] }
+}
+
+// Returns what a tree may ask about these columns, which is their values and any gaps.
+fn known_from(plans: [Plan], earlier: [Size]) -> List<Size> {
+  var known = copy earlier
+  for position in earlier {
+    if plans[position] is :gap(_) { known.push(plans.size + position) }
+  }
+
+  known
 }
 
 fn resolve_order(source: Table, names: [Text]) -> List<Size> fails LearnError {
@@ -174,11 +235,11 @@ pub fn Model.leaf_sizes(self, position: Size) -> List<Size> {
   @trees[position].leaf_sizes()
 }
 
-// Returns the source rows that may give this column its value, in a row whose earlier columns have
-// these ranks.
+// Returns the source rows that may give this column its value, in a row whose earlier values and
+// gaps have these ranks.
 internal fn Model.donors(self, position: Size, row_ranks: [Size]) -> [Size] {
   from self
-  proved require position < @source.columns.size and row_ranks.size == @source.columns.size
+  proved require position < @source.columns.size and row_ranks.size == 2 * @source.columns.size
   claim result == @leaf_for_ranks(position, row_ranks)
   claim result.size > 0 and every donor in result { donor < @source.rows.size }
 
@@ -191,4 +252,33 @@ internal fn Model.rank(self, row: Size, position: Size) -> Size {
   claim result == @rank_of(position, @source.rows[row][position])
 
   @ranked[position].ranks[row]
+}
+
+// Gives a row the donor's value for this column, or else its gap, and updates the row's ranks.
+// Returns false if that leads to a number that isn't finite.
+internal fn Model.donate(
+  self,
+  donor: Size,
+  position: Size,
+  edit row: List<Value>,
+  edit row_ranks: List<Size>,
+) -> Bool {
+  own = @source.rows[donor]
+  :gap(base) = @plans[position] else {
+    row[position] = own[position]
+    row_ranks[position] = @rank(donor, position)
+    return true
+  }
+
+  start = row[base].as_number()
+  end = decimals.add_gap(start, own[base].as_number(), own[position].as_number())
+  rank = @scales[position].rank(:number(end)) else return false
+
+  // The row's own gap differs from the donor's if the sum was rounded.
+  gap_at = @plans.size + position
+  gap_rank = @scales[gap_at].rank(:number(decimals.gap(start, end))) else return false
+  row[position] = :number(end)
+  row_ranks[position] = rank
+  row_ranks[gap_at] = gap_rank
+  true
 }

@@ -39,7 +39,8 @@ spec fn is_testable(rule: Rule, model: Model, turns: Int) -> Bool {
   }
 }
 
-pub type Proposal = row(List<Value>) | stopped_by_rule(Size)
+// A rule is given by its index, and a value that its column can't hold by that column's position.
+pub type Proposal = row(List<Value>) | stopped_by_rule(Size) | stopped_by_value(Size)
 
 pub fn Proposer.new(model: Model, rules: [Rule]) -> Proposer {
   proved require every rule in rules { rule.suits(model.source.columns) }
@@ -74,7 +75,7 @@ pub fn Proposer.propose(self, edit rng: Rng) -> Proposal {
 
   // The first source row only gives this its shape. Every value is replaced before it's read.
   var row = copy source.rows[0]
-  var row_ranks = List.filled(row.size, Size(0))
+  var row_ranks = List.filled(2 * row.size, Size(0))
   for turn, position in @model.order {
     // Every column so far has its value from the leaf that matches the columns before it.
     invariant @model.can_begin(row, turn)
@@ -86,8 +87,10 @@ pub fn Proposer.propose(self, edit rng: Rng) -> Proposal {
 
       donor = rng.choice(donors) else panic("no leaf is empty")
       spec before = row
-      row[position] = source.rows[donor][position]
-      row_ranks[position] = @model.rank(donor, position)
+      if not @model.donate(donor, position, edit row, edit row_ranks) {
+        return :stopped_by_value(position)
+      }
+
       proof models.donor_extends_row(@model, turn, before, donor, row)
       broken = @broken_rule(position, row) else break
       proof broken_early_is_broken(@model, @rules[broken], row, turn + 1)

@@ -41,6 +41,13 @@ pub fn rank_column(source: Table, position: Size) -> RankedColumn {
   RankedColumn { kind, ranks }
 }
 
+pub fn rank_numbers(numbers: [F64]) -> RankedColumn {
+  proved require every number in numbers { number.is_finite() }
+  claim result.has_rows(numbers.size)
+
+  RankedColumn { kind: :number, ranks: middle_ranks(numbers) }
+}
+
 // Equal values share the middle of the places that they'd have in sorted order.
 fn middle_ranks<T: Ordered + Copy>(values: [T]) -> List<Size> {
   proved require every value in values { value == value }  // There's no NaN.

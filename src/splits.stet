@@ -71,7 +71,8 @@ pub fn best_split(
 ) -> Split? {
   spec row_count = (old scorer).row_count()
   proved require target < columns.size and every column in earlier { column < columns.size }
-  proved require every column in columns { column.has_rows(row_count) }
+  proved require columns[target].has_rows(row_count)
+  proved require every column in earlier { columns[column].has_rows(row_count) }
   proved require rows.size <= row_count and every row in rows { row < row_count }
   claim never panics
   claim scorer.row_count() == row_count

@@ -135,15 +135,28 @@ pub fn Table.categories(self, position: Size) -> List<Str> {
   @rows.map(row => row[position].as_category())
 }
 
-// Makes a table with the same columns, from rows whose values were taken from this one.
+// Makes a table with the same columns.
 internal fn Table.with_rows(self, take rows: List<List<Value>>) -> Table {
-  proved require every row in rows { @supplies(row) }
+  proved require every row in rows { @admits(row) }
 
   Table { columns: @columns, rows }
 }
 
 pub spec fn Table.is_drawn_from(self, source: Table) -> Bool {
-  @columns == source.columns and every row in @rows { source.supplies(row) }
+  @columns == source.columns and every row in @rows { source.admits(row) }
+}
+
+// Whether a row has a value for each column, and each is one that the column can hold.
+pub spec fn Table.admits(self, row: [Value]) -> Bool {
+  is_row_of(@columns, row) and every position, value in row { @can_hold(position, value) }
+}
+
+// A column of numbers can hold any finite number, and one of categories just those that it has.
+pub spec fn Table.can_hold(self, position: Int, value: Value) -> Bool {
+  0 <= position < @columns.size and match value {
+    :number(number) => @columns[position].kind == :number and number.is_finite()
+    :category(_) => any own in @rows { identical(own[position], value) }
+  }
 }
 
 // Whether a row has a value for each column, and each occurs in that same column of this table.

@@ -85,7 +85,8 @@ spec fn rows_at(nodes: [Node], at: Int) -> [Size] {
 // Grows the tree for the target column, a level at a time, by asking about the earlier ones.
 pub fn grow(columns: [RankedColumn], earlier: [Size], target: Size, limits: TreeLimits) -> Tree {
   proved require target < columns.size and every column in earlier { column < columns.size }
-  proved require every column in columns { column.has_rows(columns[target].ranks.size) }
+  proved require columns[target].has_rows(columns[target].ranks.size)
+  proved require every column in earlier { columns[column].has_rows(columns[target].ranks.size) }
   claim result.min_leaf == limits.min_leaf
   claim result.asks_only(earlier) and result.sorts(columns, columns[target].ranks.size)
   claim never panics

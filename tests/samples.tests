@@ -1,6 +1,6 @@
 // Tables that several test files use.
 
-import lookalike { Column, Model, Table, Value }
+import lookalike { Column, Declaration, DrawOptions, Model, Rule, Table, Value }
 import random
 
 // The positions of the columns in `stays`.
@@ -37,6 +37,16 @@ pub fn numbers(names: [Text], rows: [List<F64>]) -> Table {
   Table.new(number_columns(names), rows.map(row => row.map(number => Value.number(number))))
 }
 
-fn number_columns(names: [Text]) -> List<Column> {
+pub fn number_columns(names: [Text]) -> List<Column> {
   names.map(name => Column { name, kind: :number })
+}
+
+pub fn in_own_order(source: Table, declared: [Declaration]) -> Model {
+  lookalike.learn_with(source, source.columns.map(column => column.name), declared)
+}
+
+// Returns the different lines of CSV among 1,000 drawn rows, in sorted order.
+pub fn different_rows(model: Model, rules: [Rule] = [], ban_copies: Bool = false) -> List<Text> {
+  text = lookalike.to_csv(lookalike.draw(model, 1000, rules, DrawOptions { ban_copies }).drawn)
+  Set.of(text.lines()[1..].map(line => copy line)).keys().sorted()
 }
