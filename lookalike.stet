@@ -43,6 +43,7 @@ pub type Objection = drawing.Objection
 
 pub type Comparison = comparisons.Comparison
 pub type ColumnComparison = distributions.ColumnComparison
+pub type GapComparison = distributions.GapComparison
 pub type Details = distributions.Details
 pub type Summary = distributions.Summary
 pub type Share = distributions.Share
@@ -159,7 +160,8 @@ pub fn draw_up_to(
   claim if rules.is_empty() and not options.ban_copies { succeeds and result.shortfall is none }
 
   (drawn, shortfall) = drawing.draw_rows(model, count, rules, options)
-  Sample { drawn, comparison: comparisons.compare(model.source, drawn), shortfall }
+  comparison = comparisons.compare(model.source, drawn, models.plans_of(model))
+  Sample { drawn, comparison, shortfall }
 }
 
 // What's true of every table that's drawn.

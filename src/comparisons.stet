@@ -1,14 +1,20 @@
 // Says how much the drawn rows look like the source.
 
 import unicode
-import ./distributions { ColumnComparison, Summary }
+import ./declarations { Plan }
+import ./distributions { ColumnComparison, GapComparison, Summary }
 import ./relationships { PairComparison }
 import ./tables { Table }
 
-pub data Comparison { columns: List<ColumnComparison>, pairs: List<PairComparison> }
+pub data Comparison {
+  columns: List<ColumnComparison>,
+  pairs: List<PairComparison>,
+  // There's one for each gap column, in the source's own order.
+  gaps: List<GapComparison> = [],
+}
 
 // Returns none if no rows were drawn, since they then have no distribution.
-pub fn compare(source: Table, drawn: Table) -> Comparison? {
+pub fn compare(source: Table, drawn: Table, plans: [Plan] = []) -> Comparison? {
   proved require source.rows.size > 0 and drawn.is_drawn_from(source)
   claim (result is none) == drawn.rows.is_empty()
 
@@ -16,18 +22,27 @@ pub fn compare(source: Table, drawn: Table) -> Comparison? {
 
   columns =
     List.filled_by(source.columns.size, at => distributions.compare_column(source, drawn, at))
-  Comparison { columns, pairs: relationships.compare_pairs(source, drawn) }
+
+  var gaps = List<GapComparison>()
+  for at, plan in plans {
+    if plan is :gap(base) {
+      gaps.push(distributions.compare_gaps(source, drawn, at, base))
+    }
+  }
+
+  Comparison { columns, pairs: relationships.compare_pairs(source, drawn), gaps }
 }
 
-// Has a line for each column, and then one for each pair, with the strongest relationship first.
+// Has a line for each column and each gap, and then one for each pair, with the strongest
+// relationship first.
 Comparison is Shown {
   fn text(self) -> Text {
-    if @pairs.is_empty() { return columns_text(@columns) }
-    "{columns_text(@columns)}\n\n{pairs_text(@pairs)}"
+    if @pairs.is_empty() { return columns_text(@columns, @gaps) }
+    "{columns_text(@columns, @gaps)}\n\n{pairs_text(@pairs)}"
   }
 }
 
-fn columns_text(columns: [ColumnComparison]) -> Text {
+fn columns_text(columns: [ColumnComparison], gaps: [GapComparison]) -> Text {
   var lines: List<List<Text>> = [["column", "distance", "source", "drawn"]]
   for column in columns {
     (in_source, in_drawn) = match column.details {
@@ -42,6 +57,15 @@ fn columns_text(columns: [ColumnComparison]) -> Text {
     }
 
     lines.push([column.name, column.distance.to_fixed(3), in_source, in_drawn])
+  }
+
+  for gap in gaps {
+    lines.push([
+      "{gap.column} - {gap.base}",
+      gap.distance.to_fixed(3),
+      summary_text(gap.source),
+      summary_text(gap.drawn),
+    ])
   }
 
   unicode.format_table(lines, [:left, :right, :left, :left]).trim_end()

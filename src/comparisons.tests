@@ -19,6 +19,21 @@ test "a comparison prints as two tables" {
     """
 }
 
+test "a gap is printed after the columns, with its column and its base" {
+  columns = ["start", "end"].map(name => tables.Column { name, kind: :number })
+  source = Table.new(columns, [[:number(0.1), :number(0.3)], [:number(19.9), :number(20.6)]])
+  drawn = Table.new(columns, [[:number(19.9), :number(20.1)]])
+  expect compare(source, drawn, [:undeclared, :gap(0)]).map(comparison => "{comparison}") == """
+    column       distance  source                   drawn
+    start           0.500  0.1 to 19.9, mean 10.00  19.9 to 19.9, mean 19.90
+    end             0.500  0.3 to 20.6, mean 10.45  20.1 to 20.1, mean 20.10
+    end - start     0.500  0.2 to 0.7, mean 0.450   0.2 to 0.2, mean 0.200
+
+    pair        distance  if shuffled
+    start, end     0.500        0.500
+    """
+}
+
 test "the mean of tiny numbers keeps its digits" {
   doses =
     Table.new([tables.Column { name: "dose", kind: :number }], [[:number(0.001)], [:number(0.002)]])

@@ -1,7 +1,8 @@
-// Compares the distribution of one column in the source and in the drawn rows.
+// Compares the distribution of one column, or of its gaps, in the source and in the drawn rows.
 
 import math
 import sorted
+import ./declarations
 import ./tables { Table }
 
 pub data ColumnComparison {
@@ -11,6 +12,9 @@ pub data ColumnComparison {
   distance: F64,
   details: Details,
 }
+
+// Compares the gaps from `base` to `column`, as a column of numbers is compared.
+pub data GapComparison { column: Text, base: Text, distance: F64, source: Summary, drawn: Summary }
 
 // The shares are of all the source's categories, with the commonest there first.
 pub type Details = numbers(source: Summary, drawn: Summary) | categories(Shares)
@@ -38,6 +42,24 @@ pub fn compare_column(source: Table, drawn: Table, position: Size) -> ColumnComp
     :number => compare_numbers(column.name, source.numbers(position), drawn.numbers(position))
     :category =>
       compare_categories(column.name, source.categories(position), drawn.categories(position))
+  }
+}
+
+pub fn compare_gaps(source: Table, drawn: Table, position: Size, base: Size) -> GapComparison {
+  column = source.columns[position].name
+  compared = compare_numbers(
+    column,
+    declarations.gaps_in(source, position, base),
+    declarations.gaps_in(drawn, position, base),
+  )
+
+  :numbers(in_source, in_drawn) = compared.details else panic("numbers were compared")
+  GapComparison {
+    column,
+    base: source.columns[base].name,
+    distance: compared.distance,
+    source: in_source,
+    drawn: in_drawn,
   }
 }
 

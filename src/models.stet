@@ -228,6 +228,9 @@ pub spec fn names_each_column_once(source: Table, names: [Text]) -> Bool {
     }
 }
 
+// This isn't a method, so that the package's callers don't see it.
+pub fn plans_of(model: Model) -> [Plan] { model.plans }
+
 // Returns how many source rows are in each leaf of the tree for the column at this position.
 pub fn Model.leaf_sizes(self, position: Size) -> List<Size> {
   require position < @source.columns.size

@@ -61,6 +61,21 @@ test "a later column learns from the gap" {
   })
 }
 
+test "the comparison reports each gap" {
+  sample = lookalike.draw(in_own_order(calls(), [:gap("end", "start")]), 5000)
+  some([gap]) = sample.comparison.map(comparison => comparison.gaps) else panic("there's one gap")
+  expect gap.column == "end" and gap.base == "start" and gap.distance < 0.05
+  expect gap.source.lowest == 30.0 and gap.source.highest == 600.0 and gap.source.mean == 315.0
+  expect gap.drawn.mean.is_near(sample.drawn.rows.sum(row => length(row)) / 5000.0, 1e-9)
+}
+
+test "the comparison shows what a rule did to a gap" {
+  sample =
+    lookalike.draw(in_own_order(calls(), [:gap("end", "start")]), 50, [:one_of("band", ["long"])])
+
+  expect sample.comparison?.gaps is some([gap]) and gap.distance == 0.5 and gap.drawn.mean == 600.0
+}
+
 test "a later column learns from the value too, even one that the source lacks" {
   // Ends are 0 to 27 or 1,000 to 1,027, and the gaps are alike in both groups.
   source = numbers(["start", "end", "late"], List.filled_by(20, at => {
