@@ -7,10 +7,12 @@ import ./tables { Table, Value }
 pub type Declaration =
   // A column of numbers whose tree learns its value minus the base's.
   | gap(column: Text, base: Text)
+  // A column with no tree. Your function is called with the inputs' values, in this order.
+  | computed(column: Text, inputs: List<Text>, value_of: fn([Value]) -> Value)
 
 pub fn Declaration.column(self) -> Str {
   match self {
-    :gap(column, _) => column
+    :gap(column, _) | :computed(column, _, _) => column
   }
 }
 
@@ -39,7 +41,18 @@ DeclarationError is Shown {
 }
 
 // How a column gets its values. Other columns are given by their positions in the source.
-pub type Plan = undeclared | gap(base: Size)
+pub type Plan =
+  | undeclared
+  | gap(base: Size)
+  | computed(inputs: List<Size>, value_of: fn([Value]) -> Value)
+
+// This takes the plan and not the function, for the same reason as `Rule.call_custom`.
+pub fn Plan.call(self, values: [Value]) -> Value {
+  require self is :computed(_, _)
+
+  :computed(_, value_of) = self else never
+  value_of(values)
+}
 
 // Returns a plan for each of the source's columns. `order` has the position of each, once.
 pub fn resolve(source: Table, order: [Size], declarations: [Declaration]) -> List<Plan>
@@ -72,6 +85,8 @@ fn plan_for(declaration: Declaration, source: Table, position: Size, earlier: [S
 
       :gap(base)
     }
+    :computed(column, inputs, value_of) =>
+      :computed(inputs.map(input => find_input(source, earlier, column, input)), value_of)
   }
 }
 

@@ -40,12 +40,9 @@ internal proof fn earlier_ranks_find_the_leaf(
   spec position = model.order[turn]
   claim model.leaf_for_ranks(position, row_ranks) == model.matching_leaf(position, row)
 
-  trees.other_ranks_are_ignored(
-    model.trees[position],
-    model.order[..turn],
-    row_ranks,
-    ranks_in(model, row),
-  )
+  if model.trees[position] is some(tree) {
+    trees.other_ranks_are_ignored(tree, model.order[..turn], row_ranks, ranks_in(model, row))
+  }
 }
 
 // Taking the next column's value from a donor leaves the earlier columns as they were.

@@ -1,4 +1,4 @@
-// What's learned from a table, which is a tree for each of its columns.
+// What's learned from a table, which is a tree for each column that isn't computed.
 
 part model_proofs
 
@@ -18,7 +18,7 @@ pub type Model {
   pub readonly min_leaf: LeafSize,
   // These two are indexed by a column's position in the source.
   plans: List<Plan>,
-  trees: List<Tree>,
+  trees: List<Tree?>,
   // These two have an item for each column's values, and then one for each column's gaps. The
   // second is empty except for a gap column, and an undeclared column needs no scale.
   ranked: List<RankedColumn>,
@@ -28,13 +28,16 @@ pub type Model {
   claim @plans.size == @source.columns.size and @trees.size == @source.columns.size
   claim @ranked.size == 2 * @plans.size and @scales.size == 2 * @plans.size
   claim every position in 0..@plans.size { @ranked[position].stands_for(@source, position) }
-  claim every tree in @trees {
-    tree.min_leaf == @min_leaf and tree.sorts(@ranked, @source.rows.size)
+  claim every position, grown in @trees {
+    (grown is none) == (@plans[position] is :computed(_, _))
+      and if grown is some(tree) {
+        tree.min_leaf == @min_leaf and tree.sorts(@ranked, @source.rows.size)
+      }
   }
 
   // A column is learned only from those before it.
   claim every turn, position in @order {
-    position < @trees.size and @trees[position].asks_only(@order[..turn])
+    position < @trees.size and if @trees[position] is some(tree) { tree.asks_only(@order[..turn]) }
   }
 
 // Whether the order has the position of each column, once.
@@ -53,7 +56,7 @@ pub spec fn Model.matching_leaf(self, position: Int, row: [Value]) -> [Size] {
   claim if 0 <= position < @source.columns.size { result.size >= min(@min_leaf, @source.rows.size) }
   claim result.all_distinct(donor => donor) and every donor in result { donor < @source.rows.size }
 
-  if @trees.get(position) is some(tree) {
+  if @trees.get(position) is some(some(tree)) {
     proof trees.leaf_is_sound(tree, @ranked, @source.rows.size, ranks_in(self, row))
   }
 
@@ -82,7 +85,7 @@ pub spec fn Model.can_begin(self, row: [Value], turns: Int) -> Bool {
 }
 
 pub spec fn Model.leaf_for_ranks(self, position: Int, row_ranks: [Size]) -> [Size] {
-  if @trees.get(position) is some(tree) { tree.leaf_for(row_ranks) } else { [] }
+  if @trees.get(position) is some(some(tree)) { tree.leaf_for(row_ranks) } else { [] }
 }
 
 // A value that the source doesn't have is never drawn, so its rank doesn't matter.
@@ -159,9 +162,11 @@ fn grow_model(
   })
 
   grown = parallel.filled_by(width, position => {
+    if plans[position] is :computed(_, _) { return none }
+
     turn = order.find(position) else panic("the order has every column")
     target = if plans[position] is :gap(_) { width + position } else { position }
-    trees.grow(ranked, known_from(plans, order[..turn]), target, limits)
+    some(trees.grow(ranked, known_from(plans, order[..turn]), target, limits))
   })
 
   Model { source, order, min_leaf: limits.min_leaf, plans, trees: grown, ranked, scales }
@@ -228,14 +233,21 @@ pub spec fn names_each_column_once(source: Table, names: [Text]) -> Bool {
     }
 }
 
+internal fn Model.is_computed(self, position: Size) -> Bool {
+  require position < @source.columns.size
+
+  @plans[position] is :computed(_, _)
+}
+
 // This isn't a method, so that the package's callers don't see it.
 pub fn plans_of(model: Model) -> [Plan] { model.plans }
 
-// Returns how many source rows are in each leaf of the tree for the column at this position.
+// Returns how many source rows are in each leaf of the tree for the column at this position. A
+// computed column has no leaves.
 pub fn Model.leaf_sizes(self, position: Size) -> List<Size> {
   require position < @source.columns.size
 
-  @trees[position].leaf_sizes()
+  if @trees[position] is some(tree) { tree.leaf_sizes() } else { [] }
 }
 
 // Returns the source rows that may give this column its value, in a row whose earlier values and
@@ -246,8 +258,9 @@ internal fn Model.donors(self, position: Size, row_ranks: [Size]) -> [Size] {
   claim result == @leaf_for_ranks(position, row_ranks)
   claim result.size > 0 and every donor in result { donor < @source.rows.size }
 
-  proof trees.leaf_is_sound(@trees[position], @ranked, @source.rows.size, row_ranks)
-  @trees[position].matching_rows(row_ranks)
+  some(tree) = @trees[position] else panic("only a computed column has no tree")
+  proof trees.leaf_is_sound(tree, @ranked, @source.rows.size, row_ranks)
+  tree.matching_rows(row_ranks)
 }
 
 internal fn Model.rank(self, row: Size, position: Size) -> Size {
@@ -283,5 +296,20 @@ internal fn Model.donate(
   row[position] = :number(end)
   row_ranks[position] = rank
   row_ranks[gap_at] = gap_rank
+  true
+}
+
+// Gives a row what the user's function returns for this column, and updates the row's ranks.
+// Returns false if the column can't hold that.
+internal fn Model.compute(
+  self,
+  position: Size,
+  edit row: List<Value>,
+  edit row_ranks: List<Size>,
+) -> Bool {
+  :computed(inputs, _) = @plans[position] else panic("the column is computed")
+  value = @plans[position].call(inputs.map(input => copy row[input]))
+  row_ranks[position] = @scales[position].rank(value) else return false
+  row[position] = value
   true
 }

@@ -63,8 +63,8 @@ pub fn Proposer.passes(self, index: Size, row: [Value]) -> Bool {
   @rules[index].accepts(@lookups[index], @model.source, row)
 }
 
-// Fills in a row in the model's order. Each value comes from a donor, which is a random source row
-// in the leaf that matches the row so far.
+// Fills in a row in the model's order. A value that isn't computed comes from a donor, which is a
+// random source row in the leaf that matches the row so far.
 pub fn Proposer.propose(self, edit rng: Rng) -> Proposal {
   claim if result is :row(row) { @model.can_give(row) }
   claim if result is :stopped_by_rule(index) {
@@ -79,6 +79,16 @@ pub fn Proposer.propose(self, edit rng: Rng) -> Proposal {
   for turn, position in @model.order {
     // Every column so far has its value from the leaf that matches the columns before it.
     invariant @model.can_begin(row, turn)
+
+    // A computed value would be the same each time, so it gets no second chance.
+    if @model.is_computed(position) {
+      if not @model.compute(position, edit row, edit row_ranks) {
+        return :stopped_by_value(position)
+      }
+
+      broken = @broken_rule(position, row) else continue
+      return :stopped_by_rule(broken)
+    }
 
     proof models.earlier_ranks_find_the_leaf(@model, turn, row, row_ranks)
     donors = @model.donors(position, row_ranks)
