@@ -1,6 +1,6 @@
 // Learns a table column by column with small decision trees, and then draws new rows that keep its
-// relationships and obey your rules. The rows are made of the source's own values, so they aren't
-// anonymous.
+// relationships and obey your rules. The rows are made of the source's own values and gaps, so they
+// aren't anonymous.
 
 pub module
 
@@ -73,6 +73,8 @@ pub fn learn(take source: Table, order: [Text], limits: TreeLimits = TreeLimits 
     result.order.map(position => result.source.columns[position].name) == order
   }
 
+  claim if succeeds { result.declares_nothing() }
+
   // A tree that was split has no leaf below the minimum size.
   claim if succeeds {
     every position in 0..result.source.columns.size {
@@ -93,6 +95,31 @@ pub fn learn_with(
   declared: [Declaration],
   limits: TreeLimits = TreeLimits {},
 ) -> Model fails LearnError | DeclarationError {
+  claim never panics
+  claim fails LearnError
+    == not ((old source).rows.size > 0 and models.names_each_column_once(old source, order))
+  claim if not fails LearnError(_) {
+    succeeds
+      == declarations.are_acceptable(declared, old source, models.positions_of(old source, order))
+  }
+
+  claim if succeeds {
+    identical(result.source, old source) and result.min_leaf == limits.min_leaf
+  }
+
+  claim if succeeds {
+    result.order.map(position => result.source.columns[position].name) == order
+  }
+
+  claim if succeeds { result.declares(declared) }
+  claim if succeeds {
+    every position in 0..result.source.columns.size {
+      if result.leaf_sizes(position) returns sizes {
+        sizes.size <= 1 or every size in sizes { size >= limits.min_leaf }
+      }
+    }
+  }
+
   models.learn_with(source, order, declared, limits)
 }
 
@@ -107,7 +134,9 @@ pub fn draw(
   claim if fails Shortfall(shortfall) {
     shortfall.requested == count
       and 0 < shortfall.missing <= count
-      and drawing.explains_giving_up(shortfall.objections, model, rules, options)
+      and drawing.explains_giving_up(
+        shortfall.objections, shortfall.bad_values, model, rules, options,
+      )
   }
 
   claim fails RuleError == any rule in rules { not rule.suits(model.source.columns) }
@@ -115,6 +144,10 @@ pub fn draw(
   claim if succeeds { (result.comparison is none) == result.drawn.rows.is_empty() }
   claim if succeeds {
     every row in result.drawn.rows { model.can_give(row) }
+  }
+
+  claim if succeeds and model.declares_nothing() {
+    every row in result.drawn.rows { model.source.supplies(row) }
   }
 
   sample = draw_up_to(model, count, rules, options)
@@ -136,6 +169,10 @@ pub fn draw_up_to(
     every row in result.drawn.rows { model.can_give(row) }
   }
 
+  claim if succeeds and model.declares_nothing() {
+    every row in result.drawn.rows { model.source.supplies(row) }
+  }
+
   claim if succeeds {
     if result.shortfall is some(shortfall) {
       shortfall.requested == count
@@ -147,17 +184,21 @@ pub fn draw_up_to(
   }
 
   claim if succeeds and result.shortfall is some(shortfall) {
-    drawing.explains_giving_up(shortfall.objections, model, rules, options)
+    drawing.explains_giving_up(shortfall.objections, shortfall.bad_values, model, rules, options)
   }
 
-  // It's never short unless the trees can give a row that has to be rejected.
-  claim if succeeds and result.shortfall is not none {
+  // With nothing declared, it's never short unless the trees can give a row that has to be
+  // rejected.
+  claim if succeeds and result.shortfall is not none and model.declares_nothing() {
     any row: List<Value> {
       model.can_give(row) and not drawing.is_acceptable(row, model.source, rules, options)
     }
   }
 
-  claim if rules.is_empty() and not options.ban_copies { succeeds and result.shortfall is none }
+  claim if rules.is_empty() and not options.ban_copies {
+    succeeds
+      and (result.shortfall is none or any column: Text { model.can_offer_bad_value(column) })
+  }
 
   (drawn, shortfall) = drawing.draw_rows(model, count, rules, options)
   comparison = comparisons.compare(model.source, drawn, models.plans_of(model))
@@ -175,7 +216,7 @@ pub spec fn keeps_promises(
     and (every row in drawn.rows {
       every rule in rules { rule.is_met_by(source.columns, row) }
     })
-    and (every row in drawn.rows { source.supplies(row) })
+    and (every row in drawn.rows { source.admits(row) })
     and if options.ban_copies {
       every row in drawn.rows {
         every own in source.rows { row != own }

@@ -1,7 +1,11 @@
 // This file is only here for its proofs, which restate the promises in a caller's own terms,
 // without the helpers that the code and its other claims share.
 
-import ./lookalike { Column, DrawOptions, Model, Rule, Shortfall, Table, TreeLimits, Value }
+import ./lookalike {
+  Column, Declaration, DrawOptions, Model, Rule, Shortfall, Table, TreeLimits, Value,
+}
+import ./src/decimals
+import ./src/models
 
 // The columns of every table in this file.
 spec fn is_of_stays(model: Model) -> Bool {
@@ -99,12 +103,22 @@ pub fn learn_and_draw(
 
   model = lookalike.learn(source, order, limits)
   drawn = lookalike.draw_up_to(model, count, rules, options).drawn
+  prove every row in drawn.rows {
+    every position, value in row {
+      model.has_tree(position) and any donor in model.matching_leaf(position, row) {
+        identical(model.source.rows[donor][position], value)
+      }
+    }
+  } by {
+    models.value_is_a_donors(model, row, position)
+  }
+
   (model, drawn)
 }
 
 // If every stay in the source starts on day 1 or later, asking for that never costs a row.
 pub fn draw_all(model: Model, count: Size, seed: Int) -> Table {
-  proved require is_of_stays(model)
+  proved require is_of_stays(model) and model.declares_nothing()
   proved require every own in model.source.rows { own[0] is :number(start) and start >= 1.0 }
   claim succeeds and result.rows.size == count
 
@@ -117,7 +131,8 @@ pub fn draw_short(model: Model, count: Size, other: Rule, seed: Int) -> Shortfal
   proved require is_of_stays(model)
   proved require every own in model.source.rows { own[2] != :category("attic") }
   claim if succeeds and result is some(shortfall) {
-    shortfall.objections.values().sum() == 10_000
+    shortfall.objections.values().sum() + shortfall.bad_values.values().sum() == 10_000
+      and (shortfall.bad_values.is_empty() or not model.declares_nothing())
       and every objection, _ in shortfall.objections { objection is :broke_rule(1) }
   }
 
@@ -125,13 +140,94 @@ pub fn draw_short(model: Model, count: Size, other: Rule, seed: Int) -> Shortfal
   lookalike.draw_up_to(model, count, rules, DrawOptions { seed }).shortfall
 }
 
-// No table, order, limits, rules or options can cause a panic, short of running out of stack on
-// rules that are nested very deeply. This can't be claimed of `draw` itself, since a caller's
-// custom function may panic. The prover considers those that this program stores, which don't.
+// Every total is its row's price times its quantity, and is at most 10. Every end is its row's
+// start plus the gap of a source row, in a leaf of at least five rows or the whole source.
+pub fn draw_rentals(source: Table, count: Size, options: DrawOptions) -> (Model, Table) {
+  proved require source.columns is [start, end, price, quantity, total]
+    and start.name == "start"
+    and end.name == "end"
+    and price.name == "price"
+    and quantity.name == "quantity"
+    and total.name == "total"
+  claim if succeeds {
+    every row in result.1.rows {
+      row[4] is :number(total)
+        and total <= 10.0
+        and if row[2] is :number(price) and row[3] is :number(quantity) {
+          total == price * quantity
+        }
+    }
+  }
+
+  claim if succeeds {
+    every row in result.1.rows {
+      spec donors = result.0.matching_leaf(1, row)
+      donors.size >= min(5, source.rows.size) and any donor in donors {
+        row is [:number(start), :number(end), _, _, _]
+          and source.rows[donor] is [:number(own_start), :number(own_end), _, _, _]
+          and end == decimals.add_gap(start, own_start, own_end)
+      }
+    }
+  }
+
+  declared = [
+    Declaration.gap("end", "start"),
+    Declaration.computed("total", ["price", "quantity"], product),
+  ]
+  model = lookalike.learn_with(source, ["start", "end", "price", "quantity", "total"], declared)
+  drawn = lookalike.draw_up_to(model, count, [Rule.limit("total", :at_most, 10.0)], options).drawn
+  spec plans = models.plans_of(model)
+  prove plans[1] is :gap(0)
+  prove plans[4] is :computed(inputs, _) and inputs == [2, 3]
+  prove every row in drawn.rows { identical(row[4], product([row[2], row[3]])) } by {
+    models.value_is_the_functions(model, row, 4)
+  }
+
+  prove every row in drawn.rows {
+    any donor in model.matching_leaf(1, row) {
+      row[0] is :number(start)
+        and row[1] is :number(end)
+        and source.rows[donor][0] is :number(own_start)
+        and source.rows[donor][1] is :number(own_end)
+        and end == decimals.add_gap(start, own_start, own_end)
+    }
+  } by {
+    models.gap_is_a_donors(model, row, 1, 0)
+  }
+
+  (model, drawn)
+}
+
+fn product(inputs: [Value]) -> Value {
+  if inputs is [:number(a), :number(b)] { :number(a * b) } else { :number(0.0) }
+}
+
+// Whatever is declared, every category occurred in its column, every number is finite, and no row
+// is a banned copy.
+pub fn draw_any(model: Model, count: Size, rules: [Rule], seed: Int) -> Table {
+  claim if succeeds {
+    every row in result.rows {
+      (every own in model.source.rows { row != own }) and every position, value in row {
+        match value {
+          :number(number) => number.is_finite()
+          :category(_) => any own in model.source.rows { own[position] == value }
+        }
+      }
+    }
+  }
+
+  lookalike.draw_up_to(model, count, rules, DrawOptions { seed, ban_copies: true }).drawn
+}
+
+// No table, order, declarations, limits, rules or options can cause a panic, short of running out
+// of stack on rules that are nested very deeply. This can't be claimed of `draw` itself, since a
+// caller's own function may panic. The prover considers those that this program stores, which
+// don't.
 pub fn run_everything(
   take columns: List<Column>,
   take rows: List<List<Value>>,
   order: [Text],
+  declared: [Declaration],
   limits: TreeLimits,
   count: Size,
   rules: [Rule],
@@ -139,7 +235,7 @@ pub fn run_everything(
 ) -> Text {
   claim never panics except ["deep recursion"]
 
-  model = lookalike.learn(Table.new(columns, rows), order, limits)
+  model = lookalike.learn_with(Table.new(columns, rows), order, declared, limits)
   sample = lookalike.draw(model, count, rules, options)
   "{lookalike.to_csv(sample.drawn)}{sample.comparison.map(comparison => "{comparison}") else ""}"
 }

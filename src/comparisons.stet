@@ -16,6 +16,12 @@ pub data Comparison {
 // Returns none if no rows were drawn, since they then have no distribution.
 pub fn compare(source: Table, drawn: Table, plans: [Plan] = []) -> Comparison? {
   proved require source.rows.size > 0 and drawn.is_drawn_from(source)
+  proved require every at, plan in plans {
+    if plan is :gap(base) {
+      declarations.has_gaps(source, at, base) and declarations.has_gaps(drawn, at, base)
+    }
+  }
+
   claim (result is none) == drawn.rows.is_empty()
 
   if drawn.rows.is_empty() { return none }

@@ -1,7 +1,10 @@
 // The columns that the user declares to follow from earlier ones.
 
+part declaration_meanings
+
 import ./decimals
-import ./tables { Table, Value }
+import ./models
+import ./tables { Column, Table, Value }
 
 // A declaration names its columns.
 pub type Declaration =
@@ -57,8 +60,18 @@ pub fn Plan.call(self, values: [Value]) -> Value {
 // Returns a plan for each of the source's columns. `order` has the position of each, once.
 pub fn resolve(source: Table, order: [Size], declarations: [Declaration]) -> List<Plan>
     fails DeclarationError {
+  proved require models.is_order_of(source, order)
+  claim never panics
+  claim succeeds == are_acceptable(declarations, source, order)
+  claim if succeeds { are_plans_for(result, source.columns, declarations) }
+  claim if succeeds { plans_suit(result, source, order) }
+
   var plans = List.filled(source.columns.size, Plan.undeclared)
-  for declaration in declarations {
+  for done, declaration in declarations {
+    invariant are_acceptable(declarations[..done], source, order)
+    invariant are_plans_for(plans, source.columns, declarations[..done])
+    invariant plans_suit(plans, source, order)
+
     column = declaration.column()
     position = source.position(column) else fail :no_such_column(column)
     if plans[position] is not :undeclared { fail :declared_twice(column) }
@@ -72,6 +85,13 @@ pub fn resolve(source: Table, order: [Size], declarations: [Declaration]) -> Lis
 
 fn plan_for(declaration: Declaration, source: Table, position: Size, earlier: [Size]) -> Plan
     fails DeclarationError {
+  proved require position < source.columns.size
+  proved require every other in earlier { other < source.columns.size }
+  claim succeeds == declaration.suits(source, position, earlier)
+  claim if succeeds {
+    result.carries_out(declaration, source.columns) and result.suits(source, position, earlier)
+  }
+
   match declaration {
     :gap(column, base_name) => {
       base = find_input(source, earlier, column, base_name)
@@ -92,12 +112,20 @@ fn plan_for(declaration: Declaration, source: Table, position: Size, earlier: [S
 
 fn find_input(source: Table, earlier: [Size], column: Str, input: Str) -> Size
     fails DeclarationError {
+  proved require every other in earlier { other < source.columns.size }
+  claim succeeds == any other in earlier { source.columns[other].name == input }
+  claim if succeeds { earlier.has(result) and source.columns[result].name == input }
+
   position = source.position(input) else fail :no_such_input(column, input)
   if not earlier.has(position) { fail :input_not_earlier(column, input) }
   position
 }
 
-// Returns each row's gap. Both columns have to be of numbers.
+// Returns each row's gap.
 pub fn gaps_in(rows: Table, position: Size, base: Size) -> List<F64> {
+  proved require has_numbers(rows.columns, position) and has_numbers(rows.columns, base)
+  claim result.size == rows.rows.size
+  claim every at, row in rows.rows { identical(result[at], gap_in(row, position, base)) }
+
   rows.rows.map(row => decimals.gap(row[base].as_number(), row[position].as_number()))
 }

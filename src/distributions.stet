@@ -46,6 +46,10 @@ pub fn compare_column(source: Table, drawn: Table, position: Size) -> ColumnComp
 }
 
 pub fn compare_gaps(source: Table, drawn: Table, position: Size, base: Size) -> GapComparison {
+  proved require source.rows.size > 0 and declarations.has_gaps(source, position, base)
+  proved require drawn.rows.size > 0 and declarations.has_gaps(drawn, position, base)
+  claim never panics
+
   column = source.columns[position].name
   compared = compare_numbers(
     column,

@@ -80,23 +80,30 @@ pub spec fn Objection.is_true_of(
   }
 }
 
-// Whether the objection is true of some row that the trees can give.
+// Whether the objection is true of some row that the model can give.
 pub spec fn Objection.can_arise(self, model: Model, rules: [Rule], options: DrawOptions) -> Bool {
-  any row: List<Value> {
-    model.can_give(row) and @is_true_of(row, model.source, rules, options)
+  match self {
+    :broke_rule(index) => index < rules.size and proposals.can_break(model, rules[index])
+    :copied_source => any row: List<Value> {
+      model.can_give(row) and @is_true_of(row, model.source, rules, options)
+    }
   }
 }
 
-// Whether the counts add up to `max_tries`, and each is of an objection that can arise.
+// Whether the counts add up to `max_tries`, and each is of a reason that can arise.
 pub spec fn explains_giving_up(
   objections: Map<Objection, Int>,
+  bad_values: Map<Text, Int>,
   model: Model,
   rules: [Rule],
   options: DrawOptions,
 ) -> Bool {
-  objections.values().sum() == options.max_tries and every objection, tries in objections {
-    tries > 0 and objection.can_arise(model, rules, options)
-  }
+  objections.values().sum() + bad_values.values().sum() == options.max_tries
+    and (every objection, tries in objections {
+      tries > 0 and objection.can_arise(model, rules, options)
+    })
+    and (every column, tries in bad_values { tries > 0 and model.can_offer_bad_value(column) })
+    and if model.declares_nothing() { bad_values.is_empty() }
 }
 
 pub fn draw_rows(
@@ -116,7 +123,7 @@ pub fn draw_rows(
       shortfall.requested == count
         and shortfall.missing > 0
         and result.0.rows.size + shortfall.missing == count
-        and explains_giving_up(shortfall.objections, model, rules, options)
+        and explains_giving_up(shortfall.objections, shortfall.bad_values, model, rules, options)
     } else {
       result.0.rows.size == count
     }
@@ -220,6 +227,10 @@ fn draw_row(proposer: Proposer, banned: RowSet, options: DrawOptions, index: Int
       0 < tries <= tried and objection.can_arise(proposer.model, proposer.rules, options)
     }
 
+    invariant every column, tries in bad_values {
+      0 < tries <= tried and proposer.model.can_offer_bad_value(column)
+    }
+
     invariant every objection: Objection {
       (objections.get(objection) else 0)
         == try_row.calls.count(call => call.result is some(:rejected(met)) and met == objection)
@@ -245,7 +256,7 @@ fn try_row(proposer: Proposer, banned: RowSet, options: DrawOptions, edit rng: R
   claim match result {
     :passed(row) => may_return(row, proposer.model, proposer.rules, options)
     :rejected(objection) => objection.can_arise(proposer.model, proposer.rules, options)
-    :bad_value(_) => true
+    :bad_value(column) => proposer.model.can_offer_bad_value(column)
   }
 
   match take proposer.propose(edit rng) {
@@ -291,7 +302,7 @@ spec fn Search.is_sound(self, model: Model, rules: [Rule], options: DrawOptions)
 }
 
 spec fn Tally.is_sound(self, model: Model, rules: [Rule], options: DrawOptions) -> Bool {
-  explains_giving_up(@objections, model, rules, options)
+  explains_giving_up(@objections, @bad_values, model, rules, options)
 }
 
 spec fn may_return(row: [Value], model: Model, rules: [Rule], options: DrawOptions) -> Bool {

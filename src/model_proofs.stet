@@ -4,7 +4,7 @@ part of models
 
 // A source row is in a leaf exactly when its own values lead there.
 pub proof fn leaves_hold_their_matches(model: Model, position: Size, row: [Value], donor: Size) {
-  require position < model.source.columns.size and donor < model.source.rows.size
+  require model.has_tree(position) and donor < model.source.rows.size
 
   spec leaf = model.matching_leaf(position, row)
   claim leaf.has(donor) == (model.matching_leaf(position, model.source.rows[donor]) == leaf)
@@ -24,6 +24,29 @@ pub proof fn later_columns_are_ignored(model: Model, turn: Size, a: [Value], b: 
   earlier_ranks_find_the_leaf(model, turn, a, ranks_in(model, b))
 }
 
+// So do the values that a column is offered, and those that it can take.
+pub proof fn offers_ignore_later_columns(
+  model: Model,
+  turn: Size,
+  a: [Value],
+  b: [Value],
+  value: Value,
+) {
+  require turn < model.order.size and a.size == model.source.columns.size and b.size == a.size
+  require every position in model.order[..turn] { identical(a[position], b[position]) }
+
+  spec position = model.order[turn]
+  claim model.offers(position, a, value) == model.offers(position, b, value)
+  claim model.can_take(position, a, value) == model.can_take(position, b, value)
+
+  later_columns_are_ignored(model, turn, a, b)
+
+  // An importer whose function may panic needs this step.
+  prove if model.plans[position] is :computed(inputs, _) {
+    identical(values_at(inputs, a), values_at(inputs, b))
+  }
+}
+
 internal proof fn earlier_ranks_find_the_leaf(
   model: Model,
   turn: Size,
@@ -32,44 +55,59 @@ internal proof fn earlier_ranks_find_the_leaf(
 ) {
   require turn < model.order.size
     and row.size == model.source.columns.size
-    and row_ranks.size == row.size
-  require every position in model.order[..turn] {
-    row_ranks[position] == model.rank_of(position, row[position])
-  }
+    and row_ranks.size == 2 * row.size
+  require every position in model.order[..turn] { model.is_ranked(position, row, row_ranks) }
 
   spec position = model.order[turn]
   claim model.leaf_for_ranks(position, row_ranks) == model.matching_leaf(position, row)
 
   if model.trees[position] is some(tree) {
-    trees.other_ranks_are_ignored(tree, model.order[..turn], row_ranks, ranks_in(model, row))
+    trees.other_ranks_are_ignored(tree, row_ranks, ranks_in(model, row))
   }
 }
 
-// Taking the next column's value from a donor leaves the earlier columns as they were.
-internal proof fn donor_extends_row(
+// Taking the next column's value leaves the earlier columns as they were.
+internal proof fn value_extends_row(
   model: Model,
   turn: Size,
   before: [Value],
-  donor: Size,
+  value: Value,
   after: [Value],
 ) {
   require turn < model.order.size and model.can_begin(before, turn)
 
   spec position = model.order[turn]
 
-  require donor < model.source.rows.size
-  require any listed in model.matching_leaf(position, before) { listed == donor }
-  require identical(after, before.with_item_at(position, model.source.rows[donor][position]))
+  require model.offers(position, before, value) and model.can_take(position, before, value)
+  require identical(after, before.with_item_at(position, value))
 
   claim model.can_begin(after, turn + 1)
   claim model.matching_leaf(position, after) == model.matching_leaf(position, before)
 
-  prove every earlier in 0..=turn {
-    model.matching_leaf(model.order[earlier], after)
-      == model.matching_leaf(model.order[earlier], before)
-  } by {
-    later_columns_are_ignored(model, earlier, after, before)
+  later_columns_are_ignored(model, turn, after, before)
+  prove every earlier in 0..=turn { model.is_filled(model.order[earlier], after) } by {
+    offers_ignore_later_columns(model, earlier, after, before, after[model.order[earlier]])
   }
+}
+
+// It leaves their ranks as they were too.
+internal proof fn ranks_are_kept(
+  model: Model,
+  turn: Size,
+  before: [Value],
+  ranks_before: [Size],
+  after: [Value],
+  ranks_after: [Size],
+) {
+  require turn < model.order.size and before.size == model.plans.size and after.size == before.size
+
+  spec position = model.order[turn]
+
+  require identical(after, before.with_item_at(position, after[position]))
+  require keeps_other_ranks(ranks_before, ranks_after, position, before.size)
+  require every earlier in model.order[..turn] { model.is_ranked(earlier, before, ranks_before) }
+
+  claim every earlier in model.order[..turn] { model.is_ranked(earlier, after, ranks_after) }
 }
 
 // A row that's been begun, with its other columns filled in from the first donor of each leaf.
@@ -82,9 +120,9 @@ internal spec fn Model.finished(self, row: [Value], turns: Int) -> [Value] {
   @finished(row.with_item_at(position, own[position]), turns + 1)
 }
 
-// No leaf is empty, so every row that's been begun can be finished.
+// No leaf is empty, so with nothing declared, every row that's been begun can be finished.
 internal proof fn begun_row_can_be_finished(model: Model, row: [Value], turns: Size) {
-  require model.can_begin(row, turns)
+  require model.declares_nothing() and model.can_begin(row, turns)
   decreases model.order.size - turns
 
   spec whole = model.finished(row, turns)
@@ -95,11 +133,52 @@ internal proof fn begun_row_can_be_finished(model: Model, row: [Value], turns: S
     spec position = model.order[turns]
     spec donor = model.matching_leaf(position, row)[0]
     spec longer = row.with_item_at(position, model.source.rows[donor][position])
-    donor_extends_row(model, turns, row, donor, longer)
+    value_extends_row(model, turns, row, model.source.rows[donor][position], longer)
     begun_row_can_be_finished(model, longer, turns + 1)
   }
 }
 
 spec fn ranks_in(model: Model, row: [Value]) -> [Size] {
-  range_list(0, row.size).map(at => model.rank_of(at, row[at]))
+  range_list(0, 2 * row.size).map(at => {
+    if at < row.size { model.rank_of(at, row[at]) } else { model.gap_rank_of(at - row.size, row) }
+  })
+}
+
+// The next three say what `can_give` means for each sort of column.
+
+pub proof fn value_is_a_donors(model: Model, row: [Value], position: Int) {
+  require model.can_give(row) and 0 <= position < row.size and not model.is_declared(position)
+  claim model.has_tree(position) and any donor in model.matching_leaf(position, row) {
+    identical(model.source.rows[donor][position], row[position])
+  }
+
+  prove model.is_filled(position, row)
+}
+
+pub proof fn gap_is_a_donors(model: Model, row: [Value], position: Size, base: Size) {
+  require model.can_give(row) and position < row.size
+  require plans_of(model)[position] is :gap(own_base) and own_base == base
+  claim model.has_tree(position) and base < row.size
+  claim any donor in model.matching_leaf(position, row) {
+    spec own = model.source.rows[donor]
+    row[base] is :number(start)
+      and row[position] is :number(end)
+      and own[base] is :number(own_start)
+      and own[position] is :number(own_end)
+      and end == decimals.add_gap(start, own_start, own_end)
+  }
+
+  prove model.is_filled(position, row)
+}
+
+pub proof fn value_is_the_functions(model: Model, row: [Value], position: Size) {
+  require model.can_give(row) and position < row.size
+
+  spec plan = plans_of(model)[position]
+  claim if plan is :computed(inputs, _) {
+    spec values = values_at(inputs, row)
+    plan.call(values) returns _ and identical(plan.call(values), row[position])
+  }
+
+  prove model.is_filled(position, row)
 }

@@ -1,6 +1,6 @@
 // What's learned from a table, which is a tree for each column that isn't computed.
 
-part model_proofs
+part model_meanings, model_proofs
 
 import parallel
 import ./decimals
@@ -25,19 +25,47 @@ pub type Model {
   scales: List<Scale>,
 }
   claim @source.rows.size > 0 and is_order_of(@source, @order)
-  claim @plans.size == @source.columns.size and @trees.size == @source.columns.size
+  claim declarations.plans_suit(@plans, @source, @order) and @trees.size == @plans.size
   claim @ranked.size == 2 * @plans.size and @scales.size == 2 * @plans.size
-  claim every position in 0..@plans.size { @ranked[position].stands_for(@source, position) }
+  claim every position, plan in @plans {
+    if plan is :gap(base) {
+      base != position and declarations.has_gaps(@source, position, base)
+    }
+  }
+
+  claim every position, plan in @plans {
+    @ranked[position].stands_for(@source, position)
+      and (plan is :undeclared
+        or @scales[position].is_for(@source, position, @ranked[position].ranks))
+  }
+
+  claim every position, plan in @plans {
+    ranks_gaps(
+      @ranked[@plans.size + position],
+      @scales[@plans.size + position],
+      @source,
+      position,
+      plan,
+    )
+  }
+
   claim every position, grown in @trees {
     (grown is none) == (@plans[position] is :computed(_, _))
       and if grown is some(tree) {
-        tree.min_leaf == @min_leaf and tree.sorts(@ranked, @source.rows.size)
+        tree.min_leaf == @min_leaf
+          and tree.sorts(@ranked, @source.rows.size)
+          and tree.asks_below(@ranked.size)
       }
   }
 
   // A column is learned only from those before it.
   claim every turn, position in @order {
-    position < @trees.size and if @trees[position] is some(tree) { tree.asks_only(@order[..turn]) }
+    position < @trees.size
+      and if @trees[position] is some(tree) {
+        every asked: Size {
+          not tree.asks_about(asked) or is_known(asked, @plans, @order[..turn])
+        }
+      }
   }
 
 // Whether the order has the position of each column, once.
@@ -47,52 +75,6 @@ pub spec fn is_order_of(source: Table, order: [Size]) -> Bool {
     and every position in 0..source.columns.size {
       any listed in order { listed == position }
     }
-}
-
-// The indexes of the source rows in the leaf that a row's values lead to, in the tree for the
-// column at this position. model_proofs.stet says which rows those are.
-pub spec fn Model.matching_leaf(self, position: Int, row: [Value]) -> [Size] {
-  // A leaf has at least the minimum number of different source rows, or else the whole source.
-  claim if 0 <= position < @source.columns.size { result.size >= min(@min_leaf, @source.rows.size) }
-  claim result.all_distinct(donor => donor) and every donor in result { donor < @source.rows.size }
-
-  if @trees.get(position) is some(some(tree)) {
-    proof trees.leaf_is_sound(tree, @ranked, @source.rows.size, ranks_in(self, row))
-  }
-
-  @leaf_for_ranks(position, ranks_in(self, row))
-}
-
-// Whether the row's value at this position comes from a source row in the leaf that matches it.
-pub spec fn Model.has_donor(self, position: Int, row: [Value]) -> Bool {
-  0 <= position < row.size and any donor in @matching_leaf(position, row) {
-    @source.rows.get(donor) is some(own)
-      and position < own.size
-      and identical(own[position], row[position])
-  }
-}
-
-// Whether the trees can give this row, because each of its values has a donor.
-pub spec fn Model.can_give(self, row: [Value]) -> Bool {
-  @source.supplies(row) and every position in 0..row.size { @has_donor(position, row) }
-}
-
-// Whether the trees can give the first `turns` columns of this row, in the model's order.
-pub spec fn Model.can_begin(self, row: [Value], turns: Int) -> Bool {
-  0 <= turns <= @order.size
-    and @source.supplies(row)
-    and every turn in 0..turns { @has_donor(@order[turn], row) }
-}
-
-pub spec fn Model.leaf_for_ranks(self, position: Int, row_ranks: [Size]) -> [Size] {
-  if @trees.get(position) is some(some(tree)) { tree.leaf_for(row_ranks) } else { [] }
-}
-
-// A value that the source doesn't have is never drawn, so its rank doesn't matter.
-pub spec fn Model.rank_of(self, position: Int, value: Value) -> Size {
-  column = @ranked.get(position) else return 0
-  row = @source.rows.find_where(own => own.get(position) == value) else return 0
-  column.ranks.get(row) else 0
 }
 
 pub type LearnError = no_rows | unknown_column(Text) | repeated_column(Text) | omitted_column(Text)
@@ -119,6 +101,8 @@ pub fn learn(take source: Table, names: [Text], limits: TreeLimits) -> Model fai
     result.order.map(position => result.source.columns[position].name) == names
   }
 
+  claim if succeeds { result.declares_nothing() }
+
   order = resolve_order(source, names)
   if source.rows.is_empty() { fail :no_rows }
 
@@ -132,6 +116,23 @@ pub fn learn_with(
   declared: [Declaration],
   limits: TreeLimits,
 ) -> Model fails LearnError | DeclarationError {
+  claim never panics
+  claim fails LearnError
+    == not ((old source).rows.size > 0 and names_each_column_once(old source, names))
+  claim if not fails LearnError(_) {
+    succeeds == declarations.are_acceptable(declared, old source, positions_of(old source, names))
+  }
+
+  claim if succeeds {
+    identical(result.source, old source) and result.min_leaf == limits.min_leaf
+  }
+
+  claim if succeeds {
+    result.order.map(position => result.source.columns[position].name) == names
+  }
+
+  claim if succeeds { result.declares(declared) }
+
   order = resolve_order(source, names)
   if source.rows.is_empty() { fail LearnError.no_rows }
 
@@ -145,22 +146,14 @@ fn grow_model(
   take plans: List<Plan>,
   limits: TreeLimits,
 ) -> Model {
+  proved require source.rows.size > 0 and is_order_of(source, order)
+  proved require declarations.plans_suit(plans, source, order)
+  claim never panics
+  claim identical(result.source, old source) and result.order == old order
+  claim identical(result.plans, old plans) and result.min_leaf == limits.min_leaf
+
   width = source.columns.size
-  ranked = parallel.filled_by(2 * width, at => {
-    if at < width { return ranks.rank_column(source, at) }
-    ranks.rank_numbers(source_gaps(source, plans, at - width))
-  })
-
-  scales = parallel.filled_by(2 * width, at => {
-    if at >= width {
-      Scale.of_numbers(source_gaps(source, plans, at - width), ranked[at].ranks)
-    } else if plans[at] is :undeclared {
-      Scale.empty()
-    } else {
-      Scale.of_column(source, at, ranked[at].ranks)
-    }
-  })
-
+  (ranked, scales) = rank_source(source, plans)
   grown = parallel.filled_by(width, position => {
     if plans[position] is :computed(_, _) { return none }
 
@@ -172,13 +165,71 @@ fn grow_model(
   Model { source, order, min_leaf: limits.min_leaf, plans, trees: grown, ranked, scales }
 }
 
-// There are none unless it's a gap column.
-fn source_gaps(source: Table, plans: [Plan], position: Size) -> List<F64> {
-  if plans[position] is :gap(base) { declarations.gaps_in(source, position, base) } else { [] }
+// Returns a model's `ranked` and `scales`.
+fn rank_source(source: Table, plans: [Plan]) -> (List<RankedColumn>, List<Scale>) {
+  proved require source.rows.size > 0 and plans.size == source.columns.size
+  proved require every position, plan in plans {
+    if plan is :gap(base) { declarations.has_gaps(source, position, base) }
+  }
+
+  claim result.0.size == 2 * plans.size and result.1.size == 2 * plans.size
+  claim every position, plan in plans {
+    result.0[position].stands_for(source, position)
+      and (plan is :undeclared
+        or result.1[position].is_for(source, position, result.0[position].ranks))
+  }
+
+  claim every position, plan in plans {
+    spec at = plans.size + position
+    ranks_gaps(result.0[at], result.1[at], source, position, plan)
+  }
+
+  ranked = parallel.filled_by(plans.size, position => ranks.rank_column(source, position))
+  var scales = List<Scale>(), gap_ranks = List<RankedColumn>(), gap_scales = List<Scale>()
+  for position, plan in plans {
+    invariant scales.size == position and gap_ranks.size == position and gap_scales.size == position
+    invariant every done in 0..position {
+      plans[done] is :undeclared or scales[done].is_for(source, done, ranked[done].ranks)
+    }
+
+    invariant every done in 0..position {
+      ranks_gaps(gap_ranks[done], gap_scales[done], source, done, plans[done])
+    }
+
+    scales.push(
+      if plan is :undeclared {
+        Scale.empty()
+      } else {
+        Scale.of_column(source, position, ranked[position])
+      }
+    )
+
+    (gaps, scale) = rank_gaps(source, position, plan)
+    gap_ranks.push(gaps)
+    gap_scales.push(scale)
+  }
+
+  (ranked + gap_ranks, scales + gap_scales)
+}
+
+fn rank_gaps(source: Table, position: Size, plan: Plan) -> (RankedColumn, Scale) {
+  proved require source.rows.size > 0
+  proved require if plan is :gap(base) { declarations.has_gaps(source, position, base) }
+  claim ranks_gaps(result.0, result.1, source, position, plan)
+  claim never panics
+
+  :gap(base) = plan else return (RankedColumn { kind: :number, ranks: [] }, Scale.empty())
+  gaps = declarations.gaps_in(source, position, base)
+  ranked = ranks.rank_numbers(gaps)
+  scale = Scale.of_numbers(gaps, ranked.ranks)
+  (ranked, scale)
 }
 
 // Returns what a tree may ask about these columns, which is their values and any gaps.
 fn known_from(plans: [Plan], earlier: [Size]) -> List<Size> {
+  proved require every position in earlier { position < plans.size }
+  claim every at in result { is_known(at, plans, earlier) }
+
   var known = copy earlier
   for position in earlier {
     if plans[position] is :gap(_) { known.push(plans.size + position) }
@@ -223,6 +274,10 @@ fn resolve_order(source: Table, names: [Text]) -> List<Size> fails LearnError {
   order.into_list()
 }
 
+pub spec fn positions_of(source: Table, names: [Text]) -> [Size] {
+  names.map(name => source.columns.find_where(column => column.name == name) else 0)
+}
+
 pub spec fn names_each_column_once(source: Table, names: [Text]) -> Bool {
   names.all_distinct(name => name)
     and (every name in names {
@@ -234,7 +289,8 @@ pub spec fn names_each_column_once(source: Table, names: [Text]) -> Bool {
 }
 
 internal fn Model.is_computed(self, position: Size) -> Bool {
-  require position < @source.columns.size
+  proved require position < @source.columns.size
+  claim result == not @has_tree(position)
 
   @plans[position] is :computed(_, _)
 }
@@ -254,7 +310,7 @@ pub fn Model.leaf_sizes(self, position: Size) -> List<Size> {
 // gaps have these ranks.
 internal fn Model.donors(self, position: Size, row_ranks: [Size]) -> [Size] {
   from self
-  proved require position < @source.columns.size and row_ranks.size == 2 * @source.columns.size
+  proved require @has_tree(position) and row_ranks.size == 2 * @source.columns.size
   claim result == @leaf_for_ranks(position, row_ranks)
   claim result.size > 0 and every donor in result { donor < @source.rows.size }
 
@@ -279,6 +335,14 @@ internal fn Model.donate(
   edit row: List<Value>,
   edit row_ranks: List<Size>,
 ) -> Bool {
+  spec value = @gift(donor, position, old row)
+  proved require donor < @source.rows.size and @has_tree(position)
+  proved require tables.is_row_of(@source.columns, row) and row_ranks.size == 2 * row.size
+  claim result == @can_take(position, old row, value) and (result or @is_declared(position))
+  claim if result { identical(row, (old row).with_item_at(position, value)) }
+  claim if result { @is_ranked(position, row, row_ranks) }
+  claim keeps_other_ranks(old row_ranks, row_ranks, position, @plans.size)
+
   own = @source.rows[donor]
   :gap(base) = @plans[position] else {
     row[position] = own[position]
@@ -296,6 +360,8 @@ internal fn Model.donate(
   row[position] = :number(end)
   row_ranks[position] = rank
   row_ranks[gap_at] = gap_rank
+  prove identical(declarations.number_in(row, base), start)
+  prove identical(declarations.number_in(row, position), end)
   true
 }
 
@@ -307,6 +373,22 @@ internal fn Model.compute(
   edit row: List<Value>,
   edit row_ranks: List<Size>,
 ) -> Bool {
+  proved require position < @plans.size and not @has_tree(position)
+  proved require tables.is_row_of(@source.columns, row) and row_ranks.size == 2 * row.size
+  claim if result {
+    row.size == (old row).size
+      and identical(row, (old row).with_item_at(position, row[position]))
+      and @offers(position, old row, row[position])
+      and @can_take(position, old row, row[position])
+      and @is_ranked(position, row, row_ranks)
+  } else {
+    any value: Value {
+      @offers(position, old row, value) and not @can_take(position, old row, value)
+    }
+  }
+
+  claim keeps_other_ranks(old row_ranks, row_ranks, position, @plans.size)
+
   :computed(inputs, _) = @plans[position] else panic("the column is computed")
   value = @plans[position].call(inputs.map(input => copy row[input]))
   row_ranks[position] = @scales[position].rank(value) else return false

@@ -71,22 +71,33 @@ pub fn Proposer.propose(self, edit rng: Rng) -> Proposal {
     index < @rules.size and can_break(@model, @rules[index])
   }
 
+  claim if result is :stopped_by_value(position) {
+    position < @model.source.columns.size
+      and @model.can_offer_bad_value(@model.source.columns[position].name)
+  }
+
   source = @model.source
 
   // The first source row only gives this its shape. Every value is replaced before it's read.
   var row = copy source.rows[0]
   var row_ranks = List.filled(2 * row.size, Size(0))
   for turn, position in @model.order {
-    // Every column so far has its value from the leaf that matches the columns before it.
-    invariant @model.can_begin(row, turn)
+    // Every column so far has a value that the columns before it lead to.
+    invariant @model.can_begin(row, turn) and row_ranks.size == 2 * row.size
+    invariant every earlier in @model.order[..turn] { @model.is_ranked(earlier, row, row_ranks) }
 
     // A computed value would be the same each time, so it gets no second chance.
     if @model.is_computed(position) {
+      spec before = row
+      spec ranks_before = row_ranks
       if not @model.compute(position, edit row, edit row_ranks) {
         return :stopped_by_value(position)
       }
 
+      proof models.value_extends_row(@model, turn, before, row[position], row)
+      proof models.ranks_are_kept(@model, turn, before, ranks_before, row, row_ranks)
       broken = @broken_rule(position, row) else continue
+      proof broken_early_is_broken(@model, @rules[broken], row, turn + 1)
       return :stopped_by_rule(broken)
     }
 
@@ -94,14 +105,19 @@ pub fn Proposer.propose(self, edit rng: Rng) -> Proposal {
     donors = @model.donors(position, row_ranks)
     for tried in 1..=donors_per_cell {
       invariant donors == @model.matching_leaf(position, row)
+      invariant @model.can_begin(row, turn) and row_ranks.size == 2 * row.size
+      invariant every earlier in @model.order[..turn] { @model.is_ranked(earlier, row, row_ranks) }
 
       donor = rng.choice(donors) else panic("no leaf is empty")
       spec before = row
+      spec ranks_before = row_ranks
+      prove @model.offers(position, row, @model.gift(donor, position, row))
       if not @model.donate(donor, position, edit row, edit row_ranks) {
         return :stopped_by_value(position)
       }
 
-      proof models.donor_extends_row(@model, turn, before, donor, row)
+      proof models.value_extends_row(@model, turn, before, row[position], row)
+      proof models.ranks_are_kept(@model, turn, before, ranks_before, row, row_ranks)
       broken = @broken_rule(position, row) else break
       proof broken_early_is_broken(@model, @rules[broken], row, turn + 1)
 
@@ -127,10 +143,15 @@ fn Proposer.broken_rule(self, position: Size, row: [Value]) -> Size? {
   @due[position].first_where(index => not @passes(index, row))
 }
 
-// Whether the trees can give a row that breaks the rule.
+// Whether the model can give a row that breaks the rule. A declared column may keep a row from
+// being finished, so then it's enough to give the row as far as the rule's last column.
 pub spec fn can_break(model: Model, rule: Rule) -> Bool {
   any row: List<Value> {
-    model.can_give(row) and not rule.is_met_by(model.source.columns, row)
+    not rule.is_met_by(model.source.columns, row)
+      and (model.can_give(row)
+        or (not model.declares_nothing() and any turns in 0..=model.order.size {
+          model.can_begin(row, turns) and is_testable(rule, model, turns)
+        }))
   }
 }
 
@@ -140,6 +161,8 @@ proof fn broken_early_is_broken(model: Model, rule: Rule, row: [Value], turns: S
   require not rule.is_met_by(model.source.columns, row)
   claim can_break(model, rule)
 
-  models.begun_row_can_be_finished(model, row, turns)
-  rules.other_columns_are_ignored(rule, model.source.columns, row, model.finished(row, turns))
+  if model.declares_nothing() {
+    models.begun_row_can_be_finished(model, row, turns)
+    rules.other_columns_are_ignored(rule, model.source.columns, row, model.finished(row, turns))
+  }
 }

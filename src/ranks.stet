@@ -44,6 +44,9 @@ pub fn rank_column(source: Table, position: Size) -> RankedColumn {
 pub fn rank_numbers(numbers: [F64]) -> RankedColumn {
   proved require every number in numbers { number.is_finite() }
   claim result.has_rows(numbers.size)
+  claim every i, a in numbers {
+    every j, b in numbers { (result.ranks[i] < result.ranks[j]) == (a < b) }
+  }
 
   RankedColumn { kind: :number, ranks: middle_ranks(numbers) }
 }

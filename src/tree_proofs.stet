@@ -106,7 +106,10 @@ pub proof fn leaf_is_sound(tree: Tree, columns: [RankedColumn], row_count: Int, 
   walk_ends_at_leaf(tree, 0, ranks)
 }
 
-pub proof fn other_ranks_are_ignored(tree: Tree, asked: [Size], a: [Size], b: [Size]) {
-  require tree.asks_only(asked) and every column in asked { a.get(column) == b.get(column) }
+pub proof fn other_ranks_are_ignored(tree: Tree, a: [Size], b: [Size]) {
+  require every column: Size {
+    not tree.asks_about(column) or a.get(column) == b.get(column)
+  }
+
   claim tree.leaf_for(a) == tree.leaf_for(b)
 }

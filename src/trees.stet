@@ -42,6 +42,10 @@ pub spec fn Tree.asks_only(self, columns: [Size]) -> Bool {
   }
 }
 
+pub spec fn Tree.asks_about(self, column: Int) -> Bool {
+  any node in @nodes { node is :branch(asked, _, _, _) and asked == column }
+}
+
 pub spec fn Tree.asks_below(self, column_count: Int) -> Bool {
   every node in @nodes {
     if node is :branch(column, _, _, _) { column < column_count }

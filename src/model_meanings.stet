@@ -1,0 +1,174 @@
+// What a model may draw, for the claims to use.
+
+part of models
+
+// Whether the model's gap and computed columns are just these.
+pub spec fn Model.declares(self, declared: [Declaration]) -> Bool {
+  declarations.are_plans_for(@plans, @source.columns, declared)
+}
+
+pub spec fn Model.is_declared(self, position: Int) -> Bool {
+  @plans.get(position) is some(plan) and plan is not :undeclared
+}
+
+pub spec fn Model.declares_nothing(self) -> Bool {
+  every position in 0..@source.columns.size { not @is_declared(position) }
+}
+
+pub spec fn Model.has_tree(self, position: Int) -> Bool {
+  @plans.get(position) is some(plan) and plan is not :computed(_, _)
+}
+
+// The indexes of the source rows in the leaf that a row's values lead to, in the tree for the
+// column at this position. model_proofs.stet says which rows those are.
+pub spec fn Model.matching_leaf(self, position: Int, row: [Value]) -> [Size] {
+  // A leaf has at least the minimum number of different source rows, or else the whole source.
+  claim if @has_tree(position) { result.size >= min(@min_leaf, @source.rows.size) }
+  claim result.all_distinct(donor => donor) and every donor in result { donor < @source.rows.size }
+
+  if @trees.get(position) is some(some(tree)) {
+    proof trees.leaf_is_sound(tree, @ranked, @source.rows.size, ranks_in(self, row))
+  }
+
+  @leaf_for_ranks(position, ranks_in(self, row))
+}
+
+// Whether the column at this position may be offered this value, given the row's earlier columns.
+// It's what the user's function gives, or else it comes from a source row in the matching leaf.
+pub spec fn Model.offers(self, position: Int, row: [Value], value: Value) -> Bool {
+  plan = @plans.get(position) else return false
+  if plan is :computed(inputs, _) {
+    // As with a custom rule, this mustn't take for granted that the function returns.
+    values = values_at(inputs, row)
+    plan.call(values) returns _ and identical(plan.call(values), value)
+  } else {
+    any donor in @matching_leaf(position, row) { identical(@gift(donor, position, row), value) }
+  }
+}
+
+// A plan that suits its table never gets the stand-in for a missing value.
+spec fn values_at(positions: [Size], row: [Value]) -> [Value] {
+  positions.map(position => row.get(position) else :number(0.0))
+}
+
+// A donor gives its own value, or in a gap column, the row's base plus its own gap.
+pub spec fn Model.gift(self, donor: Int, position: Int, row: [Value]) -> Value {
+  own = @source.rows.get(donor) else return :number(0.0)
+  some(:gap(base)) = @plans.get(position) else return own.get(position) else :number(0.0)
+  :number(
+    decimals.add_gap(
+      declarations.number_in(row, base),
+      declarations.number_in(own, base),
+      declarations.number_in(own, position),
+    )
+  )
+}
+
+// Whether the column can hold the value, and any gap that it would give the row is finite.
+pub spec fn Model.can_take(self, position: Int, row: [Value], value: Value) -> Bool {
+  @source.can_hold(position, value)
+    and if @plans.get(position) is some(:gap(base)) and value is :number(number) {
+      decimals.gap(declarations.number_in(row, base), number).is_finite()
+    }
+}
+
+// Whether the row's value at this position comes from a source row in the leaf that matches it.
+pub spec fn Model.has_donor(self, position: Int, row: [Value]) -> Bool {
+  0 <= position < row.size and any donor in @matching_leaf(position, row) {
+    identical(@gift(donor, position, row), row[position])
+  }
+}
+
+pub spec fn Model.is_filled(self, position: Int, row: [Value]) -> Bool {
+  0 <= position < row.size
+    and @offers(position, row, row[position])
+    and @can_take(position, row, row[position])
+}
+
+// Whether the source admits the row, and has each of its values that isn't in a declared column.
+pub spec fn Model.supplies(self, row: [Value]) -> Bool {
+  @source.admits(row) and every position, value in row {
+    @is_declared(position) or any own in @source.rows { identical(own[position], value) }
+  }
+}
+
+// Whether the model can give this row, because each of its values was offered and could be taken.
+pub spec fn Model.can_give(self, row: [Value]) -> Bool {
+  @supplies(row) and every position in 0..row.size { @is_filled(position, row) }
+}
+
+// Whether the model can give the first `turns` columns of this row, in its order.
+pub spec fn Model.can_begin(self, row: [Value], turns: Int) -> Bool {
+  0 <= turns <= @order.size
+    and @supplies(row)
+    and every turn in 0..turns { @is_filled(@order[turn], row) }
+}
+
+// Whether a row that the model can begin may offer this column a value that it can't take.
+pub spec fn Model.can_offer_bad_value(self, column: Str) -> Bool {
+  any turn, position in @order {
+    @source.columns[position].name == column and @is_declared(position) and any row: List<Value> {
+      @can_begin(row, turn) and any value: Value {
+        @offers(position, row, value) and not @can_take(position, row, value)
+      }
+    }
+  }
+}
+
+pub spec fn Model.leaf_for_ranks(self, position: Int, row_ranks: [Size]) -> [Size] {
+  if @trees.get(position) is some(some(tree)) { tree.leaf_for(row_ranks) } else { [] }
+}
+
+// Only a declared column is given values that the source lacks, so elsewhere their ranks don't
+// matter.
+pub spec fn Model.rank_of(self, position: Int, value: Value) -> Size {
+  if @is_declared(position) { return @scales[position].rank(value) else 0 }
+
+  column = @ranked.get(position) else return 0
+  row = @source.rows.find_where(own => own.get(position) == value) else return 0
+  column.ranks.get(row) else 0
+}
+
+spec fn Model.gap_rank_of(self, position: Int, row: [Value]) -> Size {
+  some(:gap(base)) = @plans.get(position) else return 0
+  @scales[@plans.size + position].rank(:number(declarations.gap_in(row, position, base))) else 0
+}
+
+// Whether these are the row's ranks for the column at this position, and for any gap that it has.
+internal spec fn Model.is_ranked(self, position: Int, row: [Value], row_ranks: [Size]) -> Bool {
+  0 <= position < @plans.size
+    and row.size == @plans.size
+    and row_ranks.size == 2 * row.size
+    and row_ranks[position] == @rank_of(position, row[position])
+    and if @plans[position] is :gap(_) {
+      row_ranks[row.size + position] == @gap_rank_of(position, row)
+    }
+}
+
+// Whether this index into `ranked` is of an earlier column's values, or of its gaps.
+spec fn is_known(at: Size, plans: [Plan], earlier: [Size]) -> Bool {
+  any position in earlier {
+    position < plans.size
+      and (at == position or (at == plans.size + position and plans[position] is :gap(_)))
+  }
+}
+
+// Whether the scale gives each source row's gap its rank. Only a gap column has any.
+spec fn ranks_gaps(
+  gaps: RankedColumn,
+  scale: Scale,
+  source: Table,
+  position: Int,
+  plan: Plan,
+) -> Bool {
+  :gap(base) = plan else return gaps.ranks.is_empty()
+  gaps.has_rows(source.rows.size) and scale.has_numbers() and every at, own in source.rows {
+    scale.rank(:number(declarations.gap_in(own, position, base))) == gaps.ranks[at]
+  }
+}
+
+spec fn keeps_other_ranks(before: [Size], after: [Size], position: Int, width: Int) -> Bool {
+  after.size == before.size and every at, rank in before {
+    at == position or at == width + position or after[at] == rank
+  }
+}
