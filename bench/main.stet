@@ -1,6 +1,7 @@
-// Times a large table. It takes the numbers of source rows, columns and rows to draw.
+// Times a large table. It takes the numbers of source rows, columns and rows to draw, and then
+// the word `declared` for a table with gap and computed columns.
 
-import lookalike { Column, DrawOptions, Rule, Table, Value }
+import lookalike { Column, Declaration, DrawOptions, Rule, Table, Value }
 import random
 
 // Every third column is a category, and each column depends on the one before it.
@@ -26,6 +27,22 @@ fn make_source(row_count: Size, column_count: Size) -> Table {
   Table.new(columns, rows)
 }
 
+fn next_level(inputs: [Value]) -> Value { :number(inputs[0].as_number() + 50.0) }
+
+// Each column of numbers after the first follows from the last one of numbers.
+fn declare(names: [Text]) -> List<Declaration> {
+  var declared = List<Declaration>()
+  for at in 1..names.size {
+    if at % 3 == 0 {
+      declared.push(:computed(names[at], [names[at - 2]], next_level))
+    }
+
+    if at % 3 == 1 { declared.push(:gap(names[at], names[at - 1])) }
+  }
+
+  declared
+}
+
 // Any change to the rows or their order is all but sure to change this.
 fn fingerprint(drawn: Table) -> u64 {
   var hash: u64 = 0
@@ -42,7 +59,10 @@ fn fingerprint(drawn: Table) -> u64 {
 }
 
 fn main() -> u8 {
-  sizes = Env.args().map(arg => Size.of(try arg.to_int()))
+  args = Env.args()
+  is_declared = args.size == 4 and args[3] == "declared"
+  sizes =
+    args.first_items(if is_declared { 3 } else { args.size }).map(arg => Size.of(try arg.to_int()))
   [some(row_count), some(column_count), some(count)] = sizes else {
     Log.line("give the numbers of source rows, columns and rows to draw")
     return 2
@@ -54,7 +74,12 @@ fn main() -> u8 {
     List.filled_by(column_count / 3, at => Rule.compare(names[3 * at + 1], :above, names[3 * at]))
 
   started = Clock.monotonic()
-  model = lookalike.learn(source, names)
+  model = if is_declared {
+    lookalike.learn_with(source, names, declare(names))
+  } else {
+    lookalike.learn(source, names)
+  }
+
   learned = Clock.monotonic()
   Console.print("learned {row_count} rows in {learned - started}")
 
@@ -64,6 +89,11 @@ fn main() -> u8 {
   if sample.comparison is some(comparison)
       and comparison.pairs.max_by(pair => pair.distance) is some(worst) {
     Console.print("the worst pair's distance is {worst.distance.to_fixed(3)}")
+  }
+
+  if sample.comparison is some(comparison)
+      and comparison.gaps.max_by(gap => gap.distance) is some(worst) {
+    Console.print("the worst gap's distance is {worst.distance.to_fixed(3)}")
   }
 
   0

@@ -1,6 +1,6 @@
 #!/bin/sh
-# Runs the built benchmark, which fails on a shortfall, at the size that README.md quotes. Then it
-# checks that the number of cores doesn't change the rows.
+# Runs the built benchmark, which fails on a shortfall, at the size that README.md quotes, with and
+# without declared columns. Then it checks that the number of cores doesn't change the rows.
 set -eu
 
 folder=$(mktemp -d)
@@ -11,8 +11,16 @@ stet build bench/main.stet -o "$folder/bench"
 cat "$folder/large"
 grep -q "^the worst pair's distance is 0\.0[0-4]" "$folder/large"
 
+# These are the rows that this seed gave before columns could be declared.
+grep -q "fingerprint is 78ee4e93029d1efa" "$folder/large"
+
+"$folder/bench" 100000 20 1000000 declared > "$folder/declared"
+cat "$folder/declared"
+grep -q "^the worst gap's distance is 0\.0[0-4]" "$folder/declared"
+
 for cores in 1 4; do
   STET_CORES=$cores "$folder/bench" 5000 9 30000 | grep fingerprint > "$folder/on_$cores"
+  STET_CORES=$cores "$folder/bench" 5000 9 30000 declared | grep fingerprint >> "$folder/on_$cores"
 done
 
 cmp "$folder/on_1" "$folder/on_4"

@@ -1,4 +1,5 @@
 import lookalike { Column, DrawOptions, Model, Objection, Table, TreeLimits, Value }
+import random
 import ./samples { different_rows, in_own_order, number_columns, numbers }
 
 fn spans(rows: [List<F64>]) -> Model {
@@ -120,6 +121,26 @@ test "a sum that overflows is rejected, under its column's name" {
     else panic("it's short")
   expect (shortfall.bad_values["end"] - 2500).abs() < 200
   expect shortfall.bad_values["end"] + shortfall.objections.values().sum() == 10_000
+}
+
+test "a finite value is rejected too if rounding makes its gap infinite" {
+  // Adding the largest gap to this start rounds up, by just enough.
+  start = (-1.5).ldexp(971)
+  model = spans([[0.0, F64.max_value()], [start, start]])
+  expect different_rows(model).size == 3
+}
+
+test "a year of calls keeps its lengths, and the fees that follow from them" {
+  var rng = random.new(1)
+  source = numbers(["start", "end", "fee"], List.filled_by(5000, _ => {
+    (start, seconds) = (rng.below(365 * 86_400), 1 + rng.below(20) * rng.below(40))
+    [F64(start), F64(start + seconds), F64(seconds.ceil_div(60)) / 10.0]
+  }))
+
+  sample = lookalike.draw(in_own_order(source, [:gap("end", "start")]), 5000)
+  some([gap]) = sample.comparison?.gaps else panic("there's one gap")
+  expect gap.distance < 0.03 and gap.drawn.median.is_near(gap.source.median, 10.0)
+  expect sample.drawn.rows.count(row => row[2] != :number((length(row) / 60.0).ceil() / 10.0)) < 10
 }
 
 test "learning is refused for a gap that makes no sense" {
