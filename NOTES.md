@@ -2,6 +2,7 @@
 
 ## Open questions
 - **Should a gap also be compared in pairs?** The ticket asks for it to be reported as a column of numbers is, so it gets a distance and summaries. The pairs are still of the source's own columns, so none shows whether a fee follows a call's length.
+- **May two kinds of older program need an edit?** The ticket asks for new fields, so a pattern that lists every field of a `Shortfall` or a `Comparison` now needs a `..`. And a caller's claim that any `Model` gives only source values, or is never short, now needs `model.declares_nothing()`. Avoiding both would take a second set of types and calls for declared columns.
 
 ## What must always hold
 1. Every row that I get back passes all of my rules.
