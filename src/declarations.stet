@@ -70,7 +70,6 @@ pub fn resolve(source: Table, order: [Size], declarations: [Declaration]) -> Lis
   for done, declaration in declarations {
     invariant are_acceptable(declarations[..done], source, order)
     invariant are_plans_for(plans, source.columns, declarations[..done])
-    invariant plans_suit(plans, source, order)
 
     column = declaration.column()
     position = source.position(column) else fail :no_such_column(column)

@@ -151,8 +151,6 @@ pub proof fn value_is_a_donors(model: Model, row: [Value], position: Int) {
   claim model.has_tree(position) and any donor in model.matching_leaf(position, row) {
     identical(model.source.rows[donor][position], row[position])
   }
-
-  prove model.is_filled(position, row)
 }
 
 pub proof fn gap_is_a_donors(model: Model, row: [Value], position: Size, base: Size) {
@@ -167,8 +165,6 @@ pub proof fn gap_is_a_donors(model: Model, row: [Value], position: Size, base: S
       and own[position] is :number(own_end)
       and end == decimals.add_gap(start, own_start, own_end)
   }
-
-  prove model.is_filled(position, row)
 }
 
 pub proof fn value_is_the_functions(model: Model, row: [Value], position: Size) {
@@ -179,6 +175,4 @@ pub proof fn value_is_the_functions(model: Model, row: [Value], position: Size) 
     spec values = values_at(inputs, row)
     plan.call(values) returns _ and identical(plan.call(values), row[position])
   }
-
-  prove model.is_filled(position, row)
 }

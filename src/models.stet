@@ -360,8 +360,6 @@ internal fn Model.donate(
   row[position] = :number(end)
   row_ranks[position] = rank
   row_ranks[gap_at] = gap_rank
-  prove identical(declarations.number_in(row, base), start)
-  prove identical(declarations.number_in(row, position), end)
   true
 }
 

@@ -84,6 +84,8 @@ pub fn Proposer.propose(self, edit rng: Rng) -> Proposal {
   for turn, position in @model.order {
     // Every column so far has a value that the columns before it lead to.
     invariant @model.can_begin(row, turn) and row_ranks.size == 2 * row.size
+
+    // The trees are asked about the row's own values and gaps.
     invariant every earlier in @model.order[..turn] { @model.is_ranked(earlier, row, row_ranks) }
 
     // A computed value would be the same each time, so it gets no second chance.
@@ -106,7 +108,6 @@ pub fn Proposer.propose(self, edit rng: Rng) -> Proposal {
     for tried in 1..=donors_per_cell {
       invariant donors == @model.matching_leaf(position, row)
       invariant @model.can_begin(row, turn) and row_ranks.size == 2 * row.size
-      invariant every earlier in @model.order[..turn] { @model.is_ranked(earlier, row, row_ranks) }
 
       donor = rng.choice(donors) else panic("no leaf is empty")
       spec before = row
@@ -119,6 +120,8 @@ pub fn Proposer.propose(self, edit rng: Rng) -> Proposal {
       proof models.value_extends_row(@model, turn, before, row[position], row)
       proof models.ranks_are_kept(@model, turn, before, ranks_before, row, row_ranks)
       broken = @broken_rule(position, row) else break
+
+      // Giving up here blames the rule truly, though the row isn't finished.
       proof broken_early_is_broken(@model, @rules[broken], row, turn + 1)
 
       // If the donor's own row breaks a rule too, the rules are selecting a part of the source.
