@@ -1,8 +1,7 @@
 # Notes
 
 ## Open questions
-- **Should a gap also be compared in pairs?** The ticket asks for it to be reported as a column of numbers is, so it gets a distance and summaries. The pairs are still of the source's own columns, so none shows whether a fee follows a call's length.
-- **May two kinds of older program need an edit?** The ticket asks for new fields, so a pattern that lists every field of a `Shortfall` or a `Comparison` now needs a `..`. And a caller's claim that any `Model` gives only source values, or is never short, now needs `model.declares_nothing()`. Avoiding both would take a second set of types and calls for declared columns.
+None.
 
 ## What must always hold
 1. Every row that I get back passes all of my rules.
@@ -10,9 +9,9 @@
 3. No tree is split so that a leaf has fewer rows than my minimum.
 4. When I ban copies, no row that I get back equals a row of my table.
 5. I get as many rows as I asked for, or I'm told how many are missing.
-6. Every value in a gap column is its row's base plus the gap of a source row in the matching leaf. Every value in a computed column is what my function gives for its row. Every other value is a source value from its matching leaf.
+6. Every value in a gap column is its row's base plus the gap of a source row in the matching leaf. Every value in a computed column is what my function gives for its row. Every other value is a source value from its matching leaf. In a column with a step, I get the multiple of the step that's nearest to that number instead, within the limit on digits.
 7. A draw gives up only when a row has used all of its tries, and the reasons that I'm given are true.
-8. A table, declarations and rules that were accepted never cause a panic, unless my own function does, or my rules are nested deeply enough to fill the stack.
+8. A table, declarations, rules and steps that were accepted never cause a panic, unless my own function does, or my rules are nested deeply enough to fill the stack.
 
 ## Other rules
 - A missing number is refused, whether it's a blank, a NaN or an infinity. A blank category is a category like any other.
@@ -30,8 +29,14 @@
 - A computed value that breaks a rule starts its row again at once, and so does any value that its column can't hold. The second is counted under its column, and never under a rule on that column.
 - Drawing stops at the first row that runs out of tries, even if others might have been luckier, and the shortfall's reasons count only that row's tries.
 - Later columns and the comparison see a drawn row's own gap, which is its value minus its base. A try is rejected if rounding makes that infinite.
-- If a drawn base equals its donor's, the drawn value is exactly the donor's, however many digits it has. So rounding doesn't get that row past the ban on copies.
+- If a drawn base equals its donor's, the drawn value is exactly the donor's, however many digits it has, unless its column has a step. So a float's limits don't get that row past the ban on copies.
 - A drawn number or gap that the source lacks is treated as the nearest one that it has, both by later trees and by the bands of a pair's distance.
+- A gap isn't compared in pairs, which are only of the source's own columns.
+- A number is rounded to its step as soon as it's drawn. Rules, the ban on copies, later trees, gaps and computed columns all see the rounded number.
+- A step rounds a gap column's value, and not its gap.
+- The ban compares rounded rows with the source as it is, so a source row that a step has changed isn't a copy.
+- If the nearest multiple is too large for a float, the try is rejected as a bad value, even in a column that isn't declared.
+- Two steps for one column are refused even if they're equal. If both a rule and a step are wrong, the error is the rule's.
 - A computed column may have no inputs, or name one twice. Its function is only called while drawing, and may be called for tries that are then rejected.
 - If no rows were drawn, there's no comparison.
 - A CSV header that repeats a name is refused, even if that column isn't read.
