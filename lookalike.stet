@@ -13,6 +13,7 @@ import ./src/drawing
 import ./src/models
 import ./src/relationships
 import ./src/rules
+import ./src/steps
 import ./src/tables
 import ./src/trees
 
@@ -35,6 +36,9 @@ pub type DeclarationError = declarations.DeclarationError
 pub type Rule = rules.Rule
 pub type Relation = rules.Relation
 pub type RuleError = rules.RuleError
+
+pub type Step = steps.Step
+pub type StepError = steps.StepError
 
 pub type DrawOptions = drawing.DrawOptions
 pub type Tries = drawing.Tries
@@ -129,7 +133,7 @@ pub fn draw(
   count: Size,
   rules: [Rule] = [],
   options: DrawOptions = DrawOptions {},
-) -> Sample fails RuleError | Shortfall {
+) -> Sample fails RuleError | StepError | Shortfall {
   claim if succeeds { result.drawn.rows.size == count and result.shortfall is none }
   claim if fails Shortfall(shortfall) {
     shortfall.requested == count
@@ -161,7 +165,7 @@ pub fn draw_up_to(
   count: Size,
   rules: [Rule] = [],
   options: DrawOptions = DrawOptions {},
-) -> Sample fails RuleError {
+) -> Sample fails RuleError | StepError {
   claim succeeds == every rule in rules { rule.suits(model.source.columns) }
   claim if succeeds { keeps_promises(result.drawn, model.source, rules, options) }
   claim if succeeds { (result.comparison is none) == result.drawn.rows.is_empty() }

@@ -6,6 +6,7 @@ import ./models { Model }
 import ./proposals { Proposer }
 import ./row_sets { RowSet }
 import ./rules { Rule, RuleError }
+import ./steps { Step, StepError }
 import ./tables { Table, Value }
 
 // The most rows that are drawn side by side.
@@ -20,6 +21,8 @@ pub data DrawOptions {
   ban_copies: Bool = false,
   // Drawing stops short when this many tries at one row have all been rejected.
   max_tries: Tries = 10_000,
+  // Rounds these columns' numbers as they're drawn, so the rules and the ban see them rounded.
+  steps: List<Step> = [],
 }
 
 // Why a try was rejected. A rule is given by its index.
@@ -30,9 +33,9 @@ pub data Shortfall {
   missing: Size,
   // Each try at the row that couldn't be drawn is counted once, under its first reason.
   objections: Map<Objection, Int>,
-  // By a declared column's name, the tries that gave it a number that isn't finite, a value of the
-  // wrong kind, or a category that the source's column lacks. This isn't a case of Objection,
-  // since a program that declares nothing may match on all of those.
+  // By the name of a column that's declared or has a step, the tries that gave it a number that
+  // isn't finite, a value of the wrong kind, or a category that the source's column lacks. This
+  // isn't a case of Objection, since a program that declares nothing may match on all of those.
   bad_values: Map<Text, Int> = Map(),
 }
 
@@ -111,7 +114,7 @@ pub fn draw_rows(
   count: Size,
   rules: [Rule],
   options: DrawOptions,
-) -> (Table, Shortfall?) fails RuleError {
+) -> (Table, Shortfall?) fails RuleError | StepError {
   claim succeeds == every rule in rules { rule.suits(model.source.columns) }
   claim if succeeds { result.0.columns == model.source.columns }
   claim if succeeds {
@@ -130,9 +133,10 @@ pub fn draw_rows(
   }
 
   for rule in rules { rule.validate(model.source) }
+  steps.validate(options.steps, model.source)
 
   banned = RowSet.new(if options.ban_copies { model.source.rows } else { [] })
-  (rows, tally) = collect_rows(Proposer.new(model, rules), banned, count, options)
+  (rows, tally) = collect_rows(Proposer.new(model, rules, options.steps), banned, count, options)
   missing = count - rows.size
   shortfall = tally.map(counts => Shortfall {
     requested: count,

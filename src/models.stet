@@ -7,6 +7,7 @@ import ./decimals
 import ./declarations { Declaration, DeclarationError, Plan }
 import ./ranks { RankedColumn }
 import ./scales { Scale }
+import ./steps { Rounding, Step }
 import ./tables { Table, Value }
 import ./trees { LeafSize, Tree, TreeLimits }
 
@@ -326,12 +327,27 @@ internal fn Model.rank(self, row: Size, position: Size) -> Size {
   @ranked[position].ranks[row]
 }
 
-// Gives a row the donor's value for this column, or else its gap, and updates the row's ranks.
-// Returns false if that leads to a number that isn't finite.
+// Returns how a draw with these steps rounds the column at this position.
+internal fn Model.rounding(self, position: Size, steps: [Step]) -> Rounding {
+  proved require position < @source.columns.size
+
+  step = steps.first_where(own => own.column == @source.columns[position].name)?.size
+  scale = if step is not none and @plans[position] is :undeclared {
+    Scale.of_column(@source, position, @ranked[position])
+  } else {
+    Scale.empty()
+  }
+
+  Rounding { step, scale }
+}
+
+// Gives a row the donor's value for this column, or else its gap, rounded to any step, and updates
+// the row's ranks. Returns false if that leads to a number that isn't finite.
 internal fn Model.donate(
   self,
   donor: Size,
   position: Size,
+  rounding: Rounding,
   edit row: List<Value>,
   edit row_ranks: List<Size>,
 ) -> Bool {
@@ -345,13 +361,20 @@ internal fn Model.donate(
 
   own = @source.rows[donor]
   :gap(base) = @plans[position] else {
-    row[position] = own[position]
-    row_ranks[position] = @rank(donor, position)
+    if rounding.step is not none and own[position] is :number(number) {
+      rounded = Value.number(rounding.apply(number))
+      row_ranks[position] = rounding.scale.rank(rounded) else return false
+      row[position] = rounded
+    } else {
+      row[position] = own[position]
+      row_ranks[position] = @rank(donor, position)
+    }
+
     return true
   }
 
   start = row[base].as_number()
-  end = decimals.add_gap(start, own[base].as_number(), own[position].as_number())
+  end = rounding.apply(decimals.add_gap(start, own[base].as_number(), own[position].as_number()))
   rank = @scales[position].rank(:number(end)) else return false
 
   // The row's own gap differs from the donor's if the sum was rounded.
@@ -363,11 +386,12 @@ internal fn Model.donate(
   true
 }
 
-// Gives a row what the user's function returns for this column, and updates the row's ranks.
-// Returns false if the column can't hold that.
+// Gives a row what the user's function returns for this column, rounded to any step, and updates
+// the row's ranks. Returns false if the column can't hold that.
 internal fn Model.compute(
   self,
   position: Size,
+  rounding: Rounding,
   edit row: List<Value>,
   edit row_ranks: List<Size>,
 ) -> Bool {
@@ -388,7 +412,8 @@ internal fn Model.compute(
   claim keeps_other_ranks(old row_ranks, row_ranks, position, @plans.size)
 
   :computed(inputs, _) = @plans[position] else panic("the column is computed")
-  value = @plans[position].call(inputs.map(input => copy row[input]))
+  var value = @plans[position].call(inputs.map(input => copy row[input]))
+  if value is :number(number) { value = :number(rounding.apply(number)) }
   row_ranks[position] = @scales[position].rank(value) else return false
   row[position] = value
   true

@@ -3,6 +3,7 @@
 import random { Rng }
 import ./models { Model }
 import ./rules { Lookup, Rule }
+import ./steps { Rounding, Step }
 import ./tables { Value }
 
 // How many donors a cell may try before its row is given up. Without these second chances, a row
@@ -16,6 +17,8 @@ pub type Proposer {
   lookups: List<Lookup>,
   // For each column, the indexes of the rules that can first be tested once it's drawn.
   due: List<List<Size>>,
+  // There's one for each column.
+  roundings: List<Rounding>,
 }
   claim every rule in @rules { rule.suits(@model.source.columns) }
   claim @lookups.size == @rules.size
@@ -42,7 +45,7 @@ spec fn is_testable(rule: Rule, model: Model, turns: Int) -> Bool {
 // A rule is given by its index, and a value that its column can't hold by that column's position.
 pub type Proposal = row(List<Value>) | stopped_by_rule(Size) | stopped_by_value(Size)
 
-pub fn Proposer.new(model: Model, rules: [Rule]) -> Proposer {
+pub fn Proposer.new(model: Model, rules: [Rule], steps: [Step]) -> Proposer {
   proved require every rule in rules { rule.suits(model.source.columns) }
 
   columns = model.source.columns
@@ -52,7 +55,8 @@ pub fn Proposer.new(model: Model, rules: [Rule]) -> Proposer {
     due[last].push(index)
   }
 
-  Proposer { model, rules, lookups: rules.map(rule => Lookup.new(rule)), due }
+  roundings = List.filled_by(columns.size, position => model.rounding(position, steps))
+  Proposer { model, rules, lookups: rules.map(rule => Lookup.new(rule)), due, roundings }
 }
 
 // Whether a row passes the rule at this index.
@@ -92,7 +96,7 @@ pub fn Proposer.propose(self, edit rng: Rng) -> Proposal {
     if @model.is_computed(position) {
       spec before = row
       spec ranks_before = row_ranks
-      if not @model.compute(position, edit row, edit row_ranks) {
+      if not @model.compute(position, @roundings[position], edit row, edit row_ranks) {
         return :stopped_by_value(position)
       }
 
@@ -113,7 +117,7 @@ pub fn Proposer.propose(self, edit rng: Rng) -> Proposal {
       spec before = row
       spec ranks_before = row_ranks
       prove @model.offers(position, row, @model.gift(donor, position, row))
-      if not @model.donate(donor, position, edit row, edit row_ranks) {
+      if not @model.donate(donor, position, @roundings[position], edit row, edit row_ranks) {
         return :stopped_by_value(position)
       }
 

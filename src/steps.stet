@@ -1,6 +1,8 @@
 // The steps that a draw rounds its numbers to.
 
-import ./tables { Column, Table }
+import ./decimals
+import ./scales { Scale }
+import ./tables { Column, Table, Value }
 
 // Each number that's drawn for the column is rounded to the nearest multiple of the size.
 pub data Step { column: Text, size: F64 }
@@ -48,4 +50,15 @@ pub fn validate(steps: [Step], source: Table) fails StepError {
     if steps[..done].any(earlier => earlier.column == column) { fail :two_steps(column) }
     if not (step.size.is_finite() and step.size > 0.0) { fail :bad_step_size(column) }
   }
+}
+
+// How one draw treats one column's numbers.
+pub data Rounding {
+  step: F64?,
+  // This ranks an undeclared column's rounded numbers, since a model has no scale for them.
+  scale: Scale,
+}
+
+pub fn Rounding.apply(self, number: F64) -> F64 {
+  if @step is some(step) { decimals.round(number, step) } else { number }
 }

@@ -1,6 +1,6 @@
 // Tables that several test files use.
 
-import lookalike { Column, Declaration, DrawOptions, Model, Rule, Table, Value }
+import lookalike { Column, Declaration, DrawOptions, Model, Rule, Step, Table, Value }
 import random
 
 // The positions of the columns in `stays`.
@@ -46,7 +46,13 @@ pub fn in_own_order(source: Table, declared: [Declaration]) -> Model {
 }
 
 // Returns the different lines of CSV among 1,000 drawn rows, in sorted order.
-pub fn different_rows(model: Model, rules: [Rule] = [], ban_copies: Bool = false) -> List<Text> {
-  text = lookalike.to_csv(lookalike.draw(model, 1000, rules, DrawOptions { ban_copies }).drawn)
+pub fn different_rows(
+  model: Model,
+  rules: [Rule] = [],
+  ban_copies: Bool = false,
+  steps: [Step] = [],
+) -> List<Text> {
+  options = DrawOptions { ban_copies, steps }
+  text = lookalike.to_csv(lookalike.draw(model, 1000, rules, options).drawn)
   Set.of(text.lines()[1..].map(line => copy line)).keys().sorted()
 }
