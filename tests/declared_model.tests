@@ -1,11 +1,13 @@
-// Compares a draw with a list of every row that the declarations allow, worked out in whole tenths.
+// Compares a draw with a list of every row that the declarations and steps allow, worked out in
+// whole tenths.
 
-import lookalike { Declaration, DrawOptions, Rule, TreeLimits, Value }
+import lookalike { Declaration, DrawOptions, Rule, Step, TreeLimits, Value }
 import ./samples { numbers }
 
 type Tenths = Int where -2 <= it <= 3
 type Rows = List<[Tenths; 3]> where 1 <= it.size <= 3
 type Earlier = Size where it <= 1
+type StepTenths = Int where 1 <= it <= 4
 
 // An earlier column is taken modulo the number that there are.
 type Sort = undeclared | gap(base: Earlier) | negated(input: Earlier)
@@ -28,13 +30,21 @@ fn next_values(row: [Int], sort: Sort, rows: Rows) -> List<Int> {
   }
 }
 
+// Searches every multiple that could be the nearest.
+fn rounded(tenths: Int, step: StepTenths?) -> Int {
+  size = step else return tenths
+  multiples = List.filled_by(61, at => (at - 30) * size)
+  multiples.min_by(multiple => ((multiple - tenths).abs(), -multiple.abs())) else never
+}
+
 fn numbers_of(row: [Int]) -> List<F64> { row.map(tenths => F64(tenths) / 10.0) }
 
 // A try gives any one possible row at least 1 time in 27, so 900 tries or rows would miss it less
 // than 1 time in 10^14.
-test "the drawn rows are exactly the acceptable ones, whatever is declared" (
+test "the drawn rows are exactly the acceptable ones, whatever is declared or rounded" (
   rows: Rows,
   sorts: [Sort; 2],
+  sizes: [StepTenths?; 3],
   limited: Earlier,
   limit: Tenths,
   seed: Int,
@@ -42,7 +52,8 @@ test "the drawn rows are exactly the acceptable ones, whatever is declared" (
 ) {
   set_time_limit(120s)
   own_rows = rows.map(row => row.map(tenths => Int(tenths)))
-  var declared = List<Declaration>(), possible = own_rows.map(own => copy own[..1])
+  var declared = List<Declaration>()
+  var possible: List<List<Int>> = own_rows.map(own => [rounded(own[0], sizes[0])])
   var stuck = Set<Text>()
   for before, sort in sorts {
     at = before + 1
@@ -53,7 +64,9 @@ test "the drawn rows are exactly the acceptable ones, whatever is declared" (
     }
 
     if possible.any(row => next_values(row, sort, rows).is_empty()) { stuck.add(names[at]) }
-    possible = possible.flat_map(row => next_values(row, sort, rows).map(next => row + [next]))
+    possible = possible.flat_map(row => {
+      next_values(row, sort, rows).map(next => row + [rounded(next, sizes[at])])
+    })
   }
 
   acceptable = possible
@@ -63,7 +76,15 @@ test "the drawn rows are exactly the acceptable ones, whatever is declared" (
   source = numbers(names, own_rows.map(row => numbers_of(row)))
   model = lookalike.learn_with(source, names, declared, TreeLimits {})
   rules = [Rule.limit(names[limited + 1], :at_most, F64(limit) / 10.0)]
-  sample = lookalike.draw_up_to(model, 900, rules, DrawOptions { seed, ban_copies, max_tries: 900 })
+  var steps = List<Step>()
+  for at, size in sizes {
+    if size is some(tenths) {
+      steps.push(Step { column: names[at], size: F64(tenths) / 10.0 })
+    }
+  }
+
+  options = DrawOptions { seed, ban_copies, max_tries: 900, steps }
+  sample = lookalike.draw_up_to(model, 900, rules, options)
 
   drawn = sample.drawn.rows.map(row => row.map(value => value.as_number()))
   expect drawn.size == if acceptable.is_empty() { 0 } else { 900 }

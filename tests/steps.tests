@@ -1,5 +1,5 @@
-import lookalike { Column, DrawOptions, Model, Step, StepError, Table, Value }
-import ./samples { different_rows, in_own_order, numbers }
+import lookalike { Column, Declaration, DrawOptions, Model, Rule, Step, StepError, Table, Value }
+import ./samples { different_rows, in_own_order, numbers, stays_model }
 
 fn step(column: Str, size: F64) -> Step { Step { column, size } }
 
@@ -8,6 +8,7 @@ fn one_column(name: Str, values: [F64]) -> Model {
 }
 
 fn product(inputs: [Value]) -> Value { :number(inputs[0].as_number() * inputs[1].as_number()) }
+fn scaled(inputs: [Value], factor: F64) -> Value { :number(inputs[0].as_number() * factor) }
 
 fn spans() -> Model {
   in_own_order(numbers(["start", "end"], [[0.0, 7.0], [101.0, 123.0]]), [:gap("end", "start")])
@@ -75,4 +76,81 @@ test "a step that makes no sense is refused, even for no rows" {
   expect lookalike.draw(model, count, [], options) fails StepError(error) and error == expected
   expect lookalike.draw_up_to(model, count, [], options) fails StepError(error)
     and error == expected
+}
+
+test "rules see the rounded numbers" {
+  model = one_column("age", [16.0, 19.0, 21.0, 31.0])
+  steps = [step("age", 5.0)]
+  expect different_rows(model, [:limit("age", :above, 20.0)], steps: steps) == ["30"]
+  expect different_rows(model, [:limit("age", :below, 16.0)], steps: steps) == ["15"]
+}
+
+test "the ban stops a row that's rounded into a copy, and not one that's rounded out of being one" {
+  model = one_column("age", [10.0, 11.0, 19.0])
+  expect different_rows(model, ban_copies: true, steps: [step("age", 5.0)]) == ["20"]
+}
+
+test "a shortfall blames a rule that only the rounded numbers break" {
+  options = DrawOptions { steps: [step("start", 1000.0), step("end", 1000.0)], max_tries: 7 }
+  expect lookalike.draw_up_to(spans(), 2, [:compare("end", :above, "start")], options).shortfall
+      is some(shortfall)
+    and "{shortfall}"
+      == "2 of 2 rows are missing, because max_tries ran out: 7 broke the rule at index 0"
+}
+
+test "a gap is added to its rounded base" {
+  expect different_rows(spans(), steps: [step("start", 60.0)])
+    == ["0,22", "0,7", "120,127", "120,142"]
+}
+
+test "a column is computed from its rounded inputs" {
+  expect different_rows(orders(), steps: [step("price", 0.5)])
+    == ["1.5,1,1.5", "1.5,2,3", "2,1,2", "2,2,4"]
+}
+
+test "a later tree sees the rounded number, as the nearest that the source has" {
+  source = numbers(["age", "adult"], List.filled_by(20, at => [F64(8 + at), F64(at / 10)]))
+  expect different_rows(in_own_order(source, []), steps: [step("age", 10.0)])
+    == ["10,0", "20,1", "30,1"]
+}
+
+test "a later tree and the comparison see the gap that's left after rounding" {
+  // Every start is 0, and an end of 15 or more is long.
+  source = numbers(["start", "end", "long"], List.filled_by(10, at => {
+    [0.0, F64(10 + at), F64(at / 5)]
+  }))
+
+  model = in_own_order(source, [:gap("end", "start")])
+  options = DrawOptions { steps: [step("end", 8.0)] }
+  expect different_rows(model, steps: options.steps) == ["0,16,1", "0,8,0"]
+  expect lookalike.draw(model, 1000, [], options).comparison?.gaps is some([gap])
+    and (gap.drawn.lowest, gap.drawn.highest) == (8.0, 16.0)
+}
+
+test "a multiple that's too large is rejected, under its column's name" {
+  declared: List<Declaration> =
+    each([], [:gap("large", "one")], [:computed("large", ["one"], scaled(_, 1.7e308))])
+
+  model = in_own_order(numbers(["one", "large"], [[1.0, 1.7e308]]), declared)
+  options = DrawOptions { steps: [step("large", 1e308)], max_tries: 7 }
+  expect lookalike.draw_up_to(model, 1, [], options).shortfall is some(shortfall)
+    and shortfall.objections.is_empty()
+    and shortfall.bad_values["large"] == 7
+}
+
+test "a step doesn't turn a bad computed value into a good one" {
+  factor = each(F64.nan(), F64.infinity())
+  model =
+    in_own_order(numbers(["a", "b"], [[1.0, 1.0]]), [:computed("b", ["a"], scaled(_, factor))])
+  options = DrawOptions { steps: [step("b", 1.0)], max_tries: 7 }
+  expect lookalike.draw_up_to(model, 1, [], options).shortfall is some(shortfall)
+    and shortfall.bad_values["b"] == 7
+}
+
+test "a step that changes no number changes no row" {
+  model = stays_model()
+  rules = [Rule.compare("end", :above, "start")]
+  options = DrawOptions { steps: [step("end", 1.0), step("price", 0.5), step("start", 1.0)] }
+  expect lookalike.draw(model, 500, rules, options).drawn.rows
+    == lookalike.draw(model, 500, rules).drawn.rows
 }
