@@ -1,7 +1,8 @@
 // Times a large table. It takes the numbers of source rows, columns and rows to draw, and then
-// the word `declared` for a table with gap and computed columns.
+// the word `declared` for a table with gap and computed columns, or `rounded` to give each column
+// of numbers a step, or both.
 
-import lookalike { Column, Declaration, DrawOptions, Rule, Table, Value }
+import lookalike { Column, Declaration, DrawOptions, Rule, Step, Table, Value }
 import random
 
 // Every third column is a category, and each column depends on the one before it.
@@ -58,11 +59,18 @@ fn fingerprint(drawn: Table) -> u64 {
   hash
 }
 
+fn count_off_step(drawn: Table) -> Int {
+  drawn.rows.sum(row => {
+    row.count(value => value is :number(number) and number != (number * 20.0).round() / 20.0)
+  })
+}
+
 fn main() -> u8 {
   args = Env.args()
-  is_declared = args.size == 4 and args[3] == "declared"
+  is_declared = args.any(arg => arg == "declared")
+  is_rounded = args.any(arg => arg == "rounded")
   sizes =
-    args.first_items(if is_declared { 3 } else { args.size }).map(arg => Size.of(try arg.to_int()))
+    args.filter(arg => arg != "declared" and arg != "rounded").map(arg => Size.of(try arg.to_int()))
   [some(row_count), some(column_count), some(count)] = sizes else {
     Log.line("give the numbers of source rows, columns and rows to draw")
     return 2
@@ -72,6 +80,10 @@ fn main() -> u8 {
   names = source.columns.map(column => column.name)
   rules =
     List.filled_by(column_count / 3, at => Rule.compare(names[3 * at + 1], :above, names[3 * at]))
+
+  steps = source.columns
+    .filter(column => is_rounded and column.kind == :number)
+    .map(column => Step { column: column.name, size: 0.05 })
 
   started = Clock.monotonic()
   model = if is_declared {
@@ -83,9 +95,13 @@ fn main() -> u8 {
   learned = Clock.monotonic()
   Console.print("learned {row_count} rows in {learned - started}")
 
-  sample = lookalike.draw(model, count, rules, DrawOptions { ban_copies: true })
+  sample = lookalike.draw(model, count, rules, DrawOptions { ban_copies: true, steps })
   Console.print("drew and compared {count} rows in {Clock.monotonic() - learned}")
   Console.print("their fingerprint is {fingerprint(sample.drawn).hex(16)}")
+  if is_rounded {
+    Console.print("{count_off_step(sample.drawn)} numbers aren't written as multiples of 0.05")
+  }
+
   if sample.comparison is some(comparison)
       and comparison.pairs.max_by(pair => pair.distance) is some(worst) {
     Console.print("the worst pair's distance is {worst.distance.to_fixed(3)}")
