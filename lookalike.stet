@@ -144,13 +144,17 @@ pub fn draw(
   }
 
   claim fails RuleError == any rule in rules { not rule.suits(model.source.columns) }
+  claim if not fails RuleError(_) {
+    fails StepError == not steps.are_acceptable(options.steps, model.source.columns)
+  }
+
   claim if succeeds { keeps_promises(result.drawn, model.source, rules, options) }
   claim if succeeds { (result.comparison is none) == result.drawn.rows.is_empty() }
   claim if succeeds {
-    every row in result.drawn.rows { model.can_give(row) }
+    every row in result.drawn.rows { model.can_give_with(row, options.steps) }
   }
 
-  claim if succeeds and model.declares_nothing() {
+  claim if succeeds and model.declares_nothing() and options.steps.is_empty() {
     every row in result.drawn.rows { model.source.supplies(row) }
   }
 
@@ -166,14 +170,18 @@ pub fn draw_up_to(
   rules: [Rule] = [],
   options: DrawOptions = DrawOptions {},
 ) -> Sample fails RuleError | StepError {
-  claim succeeds == every rule in rules { rule.suits(model.source.columns) }
+  claim fails RuleError == any rule in rules { not rule.suits(model.source.columns) }
+  claim if not fails RuleError(_) {
+    succeeds == steps.are_acceptable(options.steps, model.source.columns)
+  }
+
   claim if succeeds { keeps_promises(result.drawn, model.source, rules, options) }
   claim if succeeds { (result.comparison is none) == result.drawn.rows.is_empty() }
   claim if succeeds {
-    every row in result.drawn.rows { model.can_give(row) }
+    every row in result.drawn.rows { model.can_give_with(row, options.steps) }
   }
 
-  claim if succeeds and model.declares_nothing() {
+  claim if succeeds and model.declares_nothing() and options.steps.is_empty() {
     every row in result.drawn.rows { model.source.supplies(row) }
   }
 
@@ -191,17 +199,23 @@ pub fn draw_up_to(
     drawing.explains_giving_up(shortfall.objections, shortfall.bad_values, model, rules, options)
   }
 
-  // With nothing declared, it's never short unless the trees can give a row that has to be
-  // rejected.
-  claim if succeeds and result.shortfall is not none and model.declares_nothing() {
+  // With nothing declared or rounded, it's never short unless the trees can give a row that has to
+  // be rejected.
+  claim if succeeds
+      and result.shortfall is not none
+      and model.declares_nothing()
+      and options.steps.is_empty() {
     any row: List<Value> {
       model.can_give(row) and not drawing.is_acceptable(row, model.source, rules, options)
     }
   }
 
-  claim if rules.is_empty() and not options.ban_copies {
+  claim if rules.is_empty()
+      and not options.ban_copies
+      and steps.are_acceptable(options.steps, model.source.columns) {
     succeeds
-      and (result.shortfall is none or any column: Text { model.can_offer_bad_value(column) })
+      and (result.shortfall is none
+        or any column: Text { model.can_offer_bad_value_with(column, options.steps) })
   }
 
   (drawn, shortfall) = drawing.draw_rows(model, count, rules, options)

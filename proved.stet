@@ -2,10 +2,11 @@
 // without the helpers that the code and its other claims share.
 
 import ./lookalike {
-  Column, Declaration, DrawOptions, Model, Rule, Shortfall, Table, TreeLimits, Value,
+  Column, Declaration, DrawOptions, Model, Rule, Shortfall, Step, Table, TreeLimits, Value,
 }
 import ./src/decimals
 import ./src/models
+import ./src/steps { are_acceptable, rounded }
 
 // The columns of every table in this file.
 spec fn is_of_stays(model: Model) -> Bool {
@@ -30,7 +31,7 @@ pub fn draw_stays(model: Model, count: Size, options: DrawOptions) -> Table {
 
 // Every stay starts on day 1 or later, ends by day 31, and is in the room that was booked.
 pub fn draw_january(model: Model, count: Size, options: DrawOptions) -> Table {
-  proved require is_of_stays(model)
+  proved require is_of_stays(model) and are_acceptable(options.steps, model.source.columns)
   claim succeeds and every row in result.rows {
     row is [:number(start), :number(end), :category(room), :category(booked)]
       and start >= 1.0
@@ -49,7 +50,7 @@ pub fn draw_january(model: Model, count: Size, options: DrawOptions) -> Table {
 
 // Nobody gets the attic, and whoever booked a suite gets a suite or the penthouse.
 pub fn draw_upgrades(model: Model, count: Size, options: DrawOptions) -> Table {
-  proved require is_of_stays(model)
+  proved require is_of_stays(model) and are_acceptable(options.steps, model.source.columns)
   claim succeeds and every row in result.rows {
     row is [_, _, :category(room), :category(booked)]
       and room != "attic"
@@ -67,7 +68,7 @@ pub fn draw_upgrades(model: Model, count: Size, options: DrawOptions) -> Table {
 // No stay is longer than a week. The prover only considers the custom functions that a program
 // stores, so without this one, no claim would cover a custom rule.
 pub fn draw_short_stays(model: Model, count: Size, options: DrawOptions) -> Table {
-  proved require is_of_stays(model)
+  proved require is_of_stays(model) and are_acceptable(options.steps, model.source.columns)
   claim succeeds and every row in result.rows {
     row is [:number(start), :number(end), _, _] and end - start <= 7.0
   }
@@ -79,8 +80,8 @@ fn is_short(days: [Value]) -> Bool {
   days is [:number(end), :number(start)] and end - start <= 7.0
 }
 
-// Each value of a drawn row comes from the leaf that matches the row, and that leaf has at least
-// `min_leaf` different source rows, unless the whole source has fewer.
+// With no steps, each value of a drawn row comes from the leaf that matches the row, and that leaf
+// has at least `min_leaf` different source rows, unless the whole source has fewer.
 pub fn learn_and_draw(
   source: Table,
   order: [Text],
@@ -89,6 +90,7 @@ pub fn learn_and_draw(
   rules: [Rule],
   options: DrawOptions,
 ) -> (Model, Table) {
+  proved require options.steps.is_empty()
   claim if succeeds {
     every row in result.1.rows {
       every position, value in row {
@@ -110,7 +112,7 @@ pub fn learn_and_draw(
       }
     }
   } by {
-    models.value_is_a_donors(model, row, position)
+    models.value_is_a_donors(model, row, position, [])
   }
 
   (model, drawn)
@@ -149,6 +151,7 @@ pub fn draw_rentals(source: Table, count: Size, options: DrawOptions) -> (Model,
     and price.name == "price"
     and quantity.name == "quantity"
     and total.name == "total"
+  proved require options.steps.is_empty()
   claim if succeeds {
     every row in result.1.rows {
       row[4] is :number(total)
@@ -180,7 +183,7 @@ pub fn draw_rentals(source: Table, count: Size, options: DrawOptions) -> (Model,
   prove plans[1] is :gap(0)
   prove plans[4] is :computed(inputs, _) and inputs == [2, 3]
   prove every row in drawn.rows { identical(row[4], product([row[2], row[3]])) } by {
-    models.value_is_the_functions(model, row, 4)
+    models.value_is_the_functions(model, row, 4, [])
   }
 
   prove every row in drawn.rows {
@@ -192,7 +195,7 @@ pub fn draw_rentals(source: Table, count: Size, options: DrawOptions) -> (Model,
         and end == decimals.add_gap(start, own_start, own_end)
     }
   } by {
-    models.gap_is_a_donors(model, row, 1, 0)
+    models.gap_is_a_donors(model, row, 1, 0, [])
   }
 
   (model, drawn)
@@ -202,9 +205,60 @@ fn product(inputs: [Value]) -> Value {
   if inputs is [:number(a), :number(b)] { :number(a * b) } else { :number(0.0) }
 }
 
-// Whatever is declared, every category occurred in its column, every number is finite, and no row
-// is a banned copy.
-pub fn draw_any(model: Model, count: Size, rules: [Rule], seed: Int) -> Table {
+// With a step for the price and one for the total, every price is a source price that was rounded.
+// Every total is rounded from that rounded price times the quantity, and is then at most 10. The
+// quantity has no step, so it's still the source's.
+pub fn draw_orders(source: Table, count: Size, seed: Int) -> Table {
+  proved require source.columns is [price, quantity, total]
+    and price.name == "price"
+    and quantity.name == "quantity"
+    and total.name == "total"
+  claim if succeeds {
+    every row in result.rows {
+      row[2] is :number(total)
+        and total <= 10.0
+        and if row[0] is :number(price) and row[1] is :number(quantity) {
+          total == decimals.round(price * quantity, 0.5)
+        }
+    }
+  }
+
+  claim if succeeds {
+    every row in result.rows {
+      (any own in source.rows { own[1] == row[1] })
+        and if row[0] is :number(price) {
+          any own in source.rows {
+            own[0] is :number(own_price) and price == decimals.round(own_price, 0.05)
+          }
+        }
+    }
+  }
+
+  declared = [Declaration.computed("total", ["price", "quantity"], product)]
+  model = lookalike.learn_with(source, ["price", "quantity", "total"], declared)
+  steps = [Step { column: "price", size: 0.05 }, Step { column: "total", size: 0.5 }]
+  options = DrawOptions { seed, steps }
+  drawn = lookalike.draw_up_to(model, count, [Rule.limit("total", :at_most, 10.0)], options).drawn
+  prove models.plans_of(model)[2] is :computed(inputs, _) and inputs == [0, 1]
+  prove model.step_at(0, options.steps) == 0.05
+    and model.step_at(1, options.steps) is none
+    and model.step_at(2, options.steps) == 0.5
+  prove every row in drawn.rows { identical(row[2], rounded(product([row[0], row[1]]), 0.5)) } by {
+    models.value_is_the_functions(model, row, 2, options.steps)
+  }
+
+  prove every row in drawn.rows {
+    any own in source.rows { identical(row[0], rounded(own[0], 0.05)) }
+  } by {
+    models.value_is_a_donors(model, row, 0, options.steps)
+  }
+
+  drawn
+}
+
+// Whatever is declared or rounded, every category occurred in its column, every number is finite,
+// and no row is a banned copy.
+pub fn draw_any(model: Model, count: Size, rules: [Rule], seed: Int, steps: [Step]) -> Table {
   claim if succeeds {
     every row in result.rows {
       (every own in model.source.rows { row != own }) and every position, value in row {
@@ -216,7 +270,7 @@ pub fn draw_any(model: Model, count: Size, rules: [Rule], seed: Int) -> Table {
     }
   }
 
-  lookalike.draw_up_to(model, count, rules, DrawOptions { seed, ban_copies: true }).drawn
+  lookalike.draw_up_to(model, count, rules, DrawOptions { seed, ban_copies: true, steps }).drawn
 }
 
 // No table, order, declarations, limits, rules or options can cause a panic, short of running out

@@ -34,6 +34,17 @@ fn round_digits(number: F64, step: F64) -> F64? {
 
 // Returns none if the step isn't above 0, or the multiple doesn't fit in an Int.
 fn nearest_multiple(number: Int, step: Int) -> Int? {
+  claim if step > 0 and Int.min_value() / 2 < number < Int.max_value() / 2 { result is not none }
+  claim if result is some(multiple) {
+    step > 0 and multiple % step == 0 and -step <= 2 * (multiple - number) <= step
+  }
+
+  // Halfway between two, it goes away from zero.
+  claim if result is some(multiple) {
+    (2 * (multiple - number) != step or number > 0)
+      and (2 * (number - multiple) != step or number < 0)
+  }
+
   if step <= 0 { return none }
   step.checked_mul(try number.mul_div(1, step, :half_up))
 }

@@ -86,9 +86,10 @@ pub spec fn Objection.is_true_of(
 // Whether the objection is true of some row that the model can give.
 pub spec fn Objection.can_arise(self, model: Model, rules: [Rule], options: DrawOptions) -> Bool {
   match self {
-    :broke_rule(index) => index < rules.size and proposals.can_break(model, rules[index])
+    :broke_rule(index) =>
+      index < rules.size and proposals.can_break(model, rules[index], options.steps)
     :copied_source => any row: List<Value> {
-      model.can_give(row) and @is_true_of(row, model.source, rules, options)
+      model.can_give_with(row, options.steps) and @is_true_of(row, model.source, rules, options)
     }
   }
 }
@@ -105,8 +106,10 @@ pub spec fn explains_giving_up(
     and (every objection, tries in objections {
       tries > 0 and objection.can_arise(model, rules, options)
     })
-    and (every column, tries in bad_values { tries > 0 and model.can_offer_bad_value(column) })
-    and if model.declares_nothing() { bad_values.is_empty() }
+    and (every column, tries in bad_values {
+      tries > 0 and model.can_offer_bad_value_with(column, options.steps)
+    })
+    and if model.declares_nothing() and options.steps.is_empty() { bad_values.is_empty() }
 }
 
 pub fn draw_rows(
@@ -115,7 +118,11 @@ pub fn draw_rows(
   rules: [Rule],
   options: DrawOptions,
 ) -> (Table, Shortfall?) fails RuleError | StepError {
-  claim succeeds == every rule in rules { rule.suits(model.source.columns) }
+  claim fails RuleError == any rule in rules { not rule.suits(model.source.columns) }
+  claim if not fails RuleError(_) {
+    succeeds == steps.are_acceptable(options.steps, model.source.columns)
+  }
+
   claim if succeeds { result.0.columns == model.source.columns }
   claim if succeeds {
     every row in result.0.rows { may_return(row, model, rules, options) }
@@ -156,6 +163,7 @@ fn collect_rows(
   options: DrawOptions,
 ) -> (List<List<Value>>, Tally?) {
   proved require is_the_ban(banned, proposer.model.source, options)
+  proved require identical(proposer.steps, options.steps)
   claim result.0.size <= count and (result.1 is none) == (result.0.size == count)
   claim every row in result.0 { may_return(row, proposer.model, proposer.rules, options) }
   claim if result.1 is some(tally) { tally.is_sound(proposer.model, proposer.rules, options) }
@@ -198,6 +206,7 @@ type Try = passed(List<Value>) | rejected(Objection) | bad_value(column: Text)
 
 fn draw_row(proposer: Proposer, banned: RowSet, options: DrawOptions, index: Int) -> Search {
   proved require is_the_ban(banned, proposer.model.source, options)
+  proved require identical(proposer.steps, options.steps)
   claim result.is_sound(proposer.model, proposer.rules, options)
 
   // It gives up only after that many real tries, of which none passed.
@@ -232,7 +241,7 @@ fn draw_row(proposer: Proposer, banned: RowSet, options: DrawOptions, index: Int
     }
 
     invariant every column, tries in bad_values {
-      0 < tries <= tried and proposer.model.can_offer_bad_value(column)
+      0 < tries <= tried and proposer.model.can_offer_bad_value_with(column, options.steps)
     }
 
     invariant every objection: Objection {
@@ -257,10 +266,11 @@ fn draw_row(proposer: Proposer, banned: RowSet, options: DrawOptions, index: Int
 
 fn try_row(proposer: Proposer, banned: RowSet, options: DrawOptions, edit rng: Rng) -> Try {
   proved require is_the_ban(banned, proposer.model.source, options)
+  proved require identical(proposer.steps, options.steps)
   claim match result {
     :passed(row) => may_return(row, proposer.model, proposer.rules, options)
     :rejected(objection) => objection.can_arise(proposer.model, proposer.rules, options)
-    :bad_value(column) => proposer.model.can_offer_bad_value(column)
+    :bad_value(column) => proposer.model.can_offer_bad_value_with(column, options.steps)
   }
 
   match take proposer.propose(edit rng) {
@@ -310,5 +320,5 @@ spec fn Tally.is_sound(self, model: Model, rules: [Rule], options: DrawOptions) 
 }
 
 spec fn may_return(row: [Value], model: Model, rules: [Rule], options: DrawOptions) -> Bool {
-  model.can_give(row) and is_acceptable(row, model.source, rules, options)
+  model.can_give_with(row, options.steps) and is_acceptable(row, model.source, rules, options)
 }

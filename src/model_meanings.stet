@@ -15,6 +15,18 @@ pub spec fn Model.declares_nothing(self) -> Bool {
   every position in 0..@source.columns.size { not @is_declared(position) }
 }
 
+// The size of the step, if any, for the column at this position.
+pub spec fn Model.step_at(self, position: Int, steps: [Step]) -> F64? {
+  column = @source.columns.get(position) else return none
+  size_for(steps, column.name)
+}
+
+// Whether the column at this position is neither declared nor rounded, so that it's only given the
+// source's own values.
+pub spec fn Model.is_verbatim(self, position: Int, steps: [Step]) -> Bool {
+  not @is_declared(position) and @step_at(position, steps) is none
+}
+
 pub spec fn Model.has_tree(self, position: Int) -> Bool {
   @plans.get(position) is some(plan) and plan is not :computed(_, _)
 }
@@ -34,15 +46,18 @@ pub spec fn Model.matching_leaf(self, position: Int, row: [Value]) -> [Size] {
 }
 
 // Whether the column at this position may be offered this value, given the row's earlier columns.
-// It's what the user's function gives, or else it comes from a source row in the matching leaf.
-pub spec fn Model.offers(self, position: Int, row: [Value], value: Value) -> Bool {
+// It's what the user's function gives, or else it comes from a source row in the matching leaf,
+// and is then rounded to any step.
+pub spec fn Model.offers(self, position: Int, row: [Value], value: Value, step: F64?) -> Bool {
   plan = @plans.get(position) else return false
   if plan is :computed(inputs, _) {
     // As with a custom rule, this mustn't take for granted that the function returns.
     values = values_at(inputs, row)
-    plan.call(values) returns _ and identical(plan.call(values), value)
+    plan.call(values) returns _ and identical(rounded(plan.call(values), step), value)
   } else {
-    any donor in @matching_leaf(position, row) { identical(@gift(donor, position, row), value) }
+    any donor in @matching_leaf(position, row) {
+      identical(rounded(@gift(donor, position, row), step), value)
+    }
   }
 }
 
@@ -79,54 +94,74 @@ pub spec fn Model.has_donor(self, position: Int, row: [Value]) -> Bool {
   }
 }
 
-pub spec fn Model.is_filled(self, position: Int, row: [Value]) -> Bool {
+pub spec fn Model.is_filled(self, position: Int, row: [Value], steps: [Step]) -> Bool {
   0 <= position < row.size
-    and @offers(position, row, row[position])
+    and @offers(position, row, row[position], @step_at(position, steps))
     and @can_take(position, row, row[position])
 }
 
-// Whether the source admits the row, and has each of its values that isn't in a declared column.
-pub spec fn Model.supplies(self, row: [Value]) -> Bool {
+// Whether the source admits the row, and has each of its values that's in a verbatim column.
+pub spec fn Model.supplies(self, row: [Value], steps: [Step]) -> Bool {
   @source.admits(row) and every position, value in row {
-    @is_declared(position) or any own in @source.rows { identical(own[position], value) }
+    not @is_verbatim(position, steps) or any own in @source.rows { identical(own[position], value) }
   }
 }
 
 // Whether the model can give this row, because each of its values was offered and could be taken.
-pub spec fn Model.can_give(self, row: [Value]) -> Bool {
-  @supplies(row) and every position in 0..row.size { @is_filled(position, row) }
+pub spec fn Model.can_give_with(self, row: [Value], steps: [Step]) -> Bool {
+  @supplies(row, steps) and every position in 0..row.size { @is_filled(position, row, steps) }
 }
 
+// The same, for a draw with no steps.
+pub spec fn Model.can_give(self, row: [Value]) -> Bool { @can_give_with(row, []) }
+
 // Whether the model can give the first `turns` columns of this row, in its order.
-pub spec fn Model.can_begin(self, row: [Value], turns: Int) -> Bool {
+pub spec fn Model.can_begin(self, row: [Value], turns: Int, steps: [Step]) -> Bool {
   0 <= turns <= @order.size
-    and @supplies(row)
-    and every turn in 0..turns { @is_filled(@order[turn], row) }
+    and @supplies(row, steps)
+    and every turn in 0..turns { @is_filled(@order[turn], row, steps) }
 }
 
 // Whether a row that the model can begin may offer this column a value that it can't take.
-pub spec fn Model.can_offer_bad_value(self, column: Str) -> Bool {
+pub spec fn Model.can_offer_bad_value_with(self, column: Str, steps: [Step]) -> Bool {
   any turn, position in @order {
-    @source.columns[position].name == column and @is_declared(position) and any row: List<Value> {
-      @can_begin(row, turn) and any value: Value {
-        @offers(position, row, value) and not @can_take(position, row, value)
+    @source.columns[position].name == column
+      and not @is_verbatim(position, steps)
+      and any row: List<Value> {
+        @can_begin(row, turn, steps) and any value: Value {
+          @offers(position, row, value, @step_at(position, steps))
+            and not @can_take(position, row, value)
+        }
       }
-    }
   }
+}
+
+// The same, for a draw with no steps.
+pub spec fn Model.can_offer_bad_value(self, column: Str) -> Bool {
+  @can_offer_bad_value_with(column, [])
 }
 
 pub spec fn Model.leaf_for_ranks(self, position: Int, row_ranks: [Size]) -> [Size] {
   if @trees.get(position) is some(some(tree)) { tree.leaf_for(row_ranks) } else { [] }
 }
 
-// Only a declared column is given values that the source lacks, so elsewhere their ranks don't
-// matter.
+// A number that the source lacks has the rank of the nearest that it has.
 pub spec fn Model.rank_of(self, position: Int, value: Value) -> Size {
+  if not 0 <= position < @plans.size { return 0 }
   if @is_declared(position) { return @scales[position].rank(value) else 0 }
+  if @make_scale(position) is some(scale) { return scale.rank(value) else 0 }
 
-  column = @ranked.get(position) else return 0
+  // To a proof, making a scale may run out of memory. A draw with no steps never makes one.
   row = @source.rows.find_where(own => own.get(position) == value) else return 0
-  column.ranks.get(row) else 0
+  @ranked[position].ranks.get(row) else 0
+}
+
+// Whether the rounding has the scale that the column at this position needs.
+internal spec fn Model.can_round(self, position: Int, rounding: Rounding) -> Bool {
+  0 <= position < @plans.size
+    and if rounding.step is not none and not @is_declared(position) {
+      @make_scale(position) is some(scale) and identical(rounding.scale, scale)
+    }
 }
 
 spec fn Model.gap_rank_of(self, position: Int, row: [Value]) -> Size {

@@ -31,12 +31,13 @@ pub proof fn offers_ignore_later_columns(
   a: [Value],
   b: [Value],
   value: Value,
+  step: F64?,
 ) {
   require turn < model.order.size and a.size == model.source.columns.size and b.size == a.size
   require every position in model.order[..turn] { identical(a[position], b[position]) }
 
   spec position = model.order[turn]
-  claim model.offers(position, a, value) == model.offers(position, b, value)
+  claim model.offers(position, a, value, step) == model.offers(position, b, value, step)
   claim model.can_take(position, a, value) == model.can_take(position, b, value)
 
   later_columns_are_ignored(model, turn, a, b)
@@ -73,20 +74,23 @@ internal proof fn value_extends_row(
   before: [Value],
   value: Value,
   after: [Value],
+  steps: [Step],
 ) {
-  require turn < model.order.size and model.can_begin(before, turn)
+  require turn < model.order.size and model.can_begin(before, turn, steps)
 
   spec position = model.order[turn]
 
-  require model.offers(position, before, value) and model.can_take(position, before, value)
+  require model.offers(position, before, value, model.step_at(position, steps))
+    and model.can_take(position, before, value)
   require identical(after, before.with_item_at(position, value))
 
-  claim model.can_begin(after, turn + 1)
+  claim model.can_begin(after, turn + 1, steps)
   claim model.matching_leaf(position, after) == model.matching_leaf(position, before)
 
   later_columns_are_ignored(model, turn, after, before)
-  prove every earlier in 0..=turn { model.is_filled(model.order[earlier], after) } by {
-    offers_ignore_later_columns(model, earlier, after, before, after[model.order[earlier]])
+  prove every earlier in 0..=turn { model.is_filled(model.order[earlier], after, steps) } by {
+    spec at = model.order[earlier]
+    offers_ignore_later_columns(model, earlier, after, before, after[at], model.step_at(at, steps))
   }
 }
 
@@ -120,9 +124,10 @@ internal spec fn Model.finished(self, row: [Value], turns: Int) -> [Value] {
   @finished(row.with_item_at(position, own[position]), turns + 1)
 }
 
-// No leaf is empty, so with nothing declared, every row that's been begun can be finished.
+// No leaf is empty, so with nothing declared or rounded, every row that's been begun can be
+// finished.
 internal proof fn begun_row_can_be_finished(model: Model, row: [Value], turns: Size) {
-  require model.declares_nothing() and model.can_begin(row, turns)
+  require model.declares_nothing() and model.can_begin(row, turns, [])
   decreases model.order.size - turns
 
   spec whole = model.finished(row, turns)
@@ -133,7 +138,7 @@ internal proof fn begun_row_can_be_finished(model: Model, row: [Value], turns: S
     spec position = model.order[turns]
     spec donor = model.matching_leaf(position, row)[0]
     spec longer = row.with_item_at(position, model.source.rows[donor][position])
-    value_extends_row(model, turns, row, model.source.rows[donor][position], longer)
+    value_extends_row(model, turns, row, model.source.rows[donor][position], longer, [])
     begun_row_can_be_finished(model, longer, turns + 1)
   }
 }
@@ -144,35 +149,50 @@ spec fn ranks_in(model: Model, row: [Value]) -> [Size] {
   })
 }
 
-// The next three say what `can_give` means for each sort of column.
+// The next three say what `can_give_with` means for each sort of column. `rounded` leaves a value
+// as it is if its column has no step.
 
-pub proof fn value_is_a_donors(model: Model, row: [Value], position: Int) {
-  require model.can_give(row) and 0 <= position < row.size and not model.is_declared(position)
+pub proof fn value_is_a_donors(model: Model, row: [Value], position: Int, steps: [Step]) {
+  require model.can_give_with(row, steps)
+    and 0 <= position < row.size
+    and not model.is_declared(position)
   claim model.has_tree(position) and any donor in model.matching_leaf(position, row) {
-    identical(model.source.rows[donor][position], row[position])
+    identical(
+      rounded(model.source.rows[donor][position], model.step_at(position, steps)),
+      row[position],
+    )
   }
 }
 
-pub proof fn gap_is_a_donors(model: Model, row: [Value], position: Size, base: Size) {
-  require model.can_give(row) and position < row.size
+pub proof fn gap_is_a_donors(
+  model: Model,
+  row: [Value],
+  position: Size,
+  base: Size,
+  steps: [Step],
+) {
+  require model.can_give_with(row, steps) and position < row.size
   require plans_of(model)[position] is :gap(own_base) and own_base == base
   claim model.has_tree(position) and base < row.size
   claim any donor in model.matching_leaf(position, row) {
     spec own = model.source.rows[donor]
     row[base] is :number(start)
-      and row[position] is :number(end)
       and own[base] is :number(own_start)
       and own[position] is :number(own_end)
-      and end == decimals.add_gap(start, own_start, own_end)
+      and row[position] == rounded(
+        :number(decimals.add_gap(start, own_start, own_end)),
+        model.step_at(position, steps),
+      )
   }
 }
 
-pub proof fn value_is_the_functions(model: Model, row: [Value], position: Size) {
-  require model.can_give(row) and position < row.size
+pub proof fn value_is_the_functions(model: Model, row: [Value], position: Size, steps: [Step]) {
+  require model.can_give_with(row, steps) and position < row.size
 
   spec plan = plans_of(model)[position]
   claim if plan is :computed(inputs, _) {
     spec values = values_at(inputs, row)
-    plan.call(values) returns _ and identical(plan.call(values), row[position])
+    plan.call(values) returns _
+      and identical(rounded(plan.call(values), model.step_at(position, steps)), row[position])
   }
 }

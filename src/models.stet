@@ -7,7 +7,7 @@ import ./decimals
 import ./declarations { Declaration, DeclarationError, Plan }
 import ./ranks { RankedColumn }
 import ./scales { Scale }
-import ./steps { Rounding, Step }
+import ./steps { Rounding, Step, rounded, size_for }
 import ./tables { Table, Value }
 import ./trees { LeafSize, Tree, TreeLimits }
 
@@ -330,15 +330,21 @@ internal fn Model.rank(self, row: Size, position: Size) -> Size {
 // Returns how a draw with these steps rounds the column at this position.
 internal fn Model.rounding(self, position: Size, steps: [Step]) -> Rounding {
   proved require position < @source.columns.size
+  claim identical(result.step, @step_at(position, steps)) and @can_round(position, result)
 
   step = steps.first_where(own => own.column == @source.columns[position].name)?.size
-  scale = if step is not none and @plans[position] is :undeclared {
-    Scale.of_column(@source, position, @ranked[position])
-  } else {
-    Scale.empty()
-  }
+  scale = if step is none { none } else { @make_scale(position) }
+  Rounding { step, scale: scale else Scale.empty() }
+}
 
-  Rounding { step, scale }
+// Returns none for a declared column, which already has one.
+fn Model.make_scale(self, position: Size) -> Scale? {
+  proved require position < @source.columns.size
+  claim (result is none) == @is_declared(position)
+  claim if result is some(scale) { scale.is_for(@source, position, @ranked[position].ranks) }
+
+  if @plans[position] is not :undeclared { return none }
+  Scale.of_column(@source, position, @ranked[position])
 }
 
 // Gives a row the donor's value for this column, or else its gap, rounded to any step, and updates
@@ -351,20 +357,23 @@ internal fn Model.donate(
   edit row: List<Value>,
   edit row_ranks: List<Size>,
 ) -> Bool {
-  spec value = @gift(donor, position, old row)
-  proved require donor < @source.rows.size and @has_tree(position)
+  spec given = rounded(@gift(donor, position, old row), rounding.step)
+  proved require donor < @source.rows.size
+    and @has_tree(position)
+    and @can_round(position, rounding)
   proved require tables.is_row_of(@source.columns, row) and row_ranks.size == 2 * row.size
-  claim result == @can_take(position, old row, value) and (result or @is_declared(position))
-  claim if result { identical(row, (old row).with_item_at(position, value)) }
+  claim result == @can_take(position, old row, given)
+  claim result or @is_declared(position) or rounding.step is not none
+  claim if result { identical(row, (old row).with_item_at(position, given)) }
   claim if result { @is_ranked(position, row, row_ranks) }
   claim keeps_other_ranks(old row_ranks, row_ranks, position, @plans.size)
 
   own = @source.rows[donor]
   :gap(base) = @plans[position] else {
     if rounding.step is not none and own[position] is :number(number) {
-      rounded = Value.number(rounding.apply(number))
-      row_ranks[position] = rounding.scale.rank(rounded) else return false
-      row[position] = rounded
+      value = Value.number(rounding.apply(number))
+      row_ranks[position] = rounding.scale.rank(value) else return false
+      row[position] = value
     } else {
       row[position] = own[position]
       row_ranks[position] = @rank(donor, position)
@@ -400,12 +409,12 @@ internal fn Model.compute(
   claim if result {
     row.size == (old row).size
       and identical(row, (old row).with_item_at(position, row[position]))
-      and @offers(position, old row, row[position])
+      and @offers(position, old row, row[position], rounding.step)
       and @can_take(position, old row, row[position])
       and @is_ranked(position, row, row_ranks)
   } else {
     any value: Value {
-      @offers(position, old row, value) and not @can_take(position, old row, value)
+      @offers(position, old row, value, rounding.step) and not @can_take(position, old row, value)
     }
   }
 

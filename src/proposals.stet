@@ -3,7 +3,7 @@
 import random { Rng }
 import ./models { Model }
 import ./rules { Lookup, Rule }
-import ./steps { Rounding, Step }
+import ./steps { Rounding, Step, rounded }
 import ./tables { Value }
 
 // How many donors a cell may try before its row is given up. Without these second chances, a row
@@ -13,6 +13,7 @@ const donors_per_cell = 20
 pub type Proposer {
   pub readonly model: read Model,
   pub readonly rules: [Rule],
+  pub readonly steps: [Step],
   // There's one for each rule.
   lookups: List<Lookup>,
   // For each column, the indexes of the rules that can first be tested once it's drawn.
@@ -26,6 +27,11 @@ pub type Proposer {
   claim @due.size == @model.source.columns.size
   claim every indexes in @due {
     every index in indexes { index < @rules.size }
+  }
+
+  claim @roundings.size == @model.source.columns.size and every position, rounding in @roundings {
+    identical(rounding.step, @model.step_at(position, @steps))
+      and @model.can_round(position, rounding)
   }
 
   // No rule is tested on a column that hasn't been drawn yet.
@@ -56,7 +62,7 @@ pub fn Proposer.new(model: Model, rules: [Rule], steps: [Step]) -> Proposer {
   }
 
   roundings = List.filled_by(columns.size, position => model.rounding(position, steps))
-  Proposer { model, rules, lookups: rules.map(rule => Lookup.new(rule)), due, roundings }
+  Proposer { model, rules, steps, lookups: rules.map(rule => Lookup.new(rule)), due, roundings }
 }
 
 // Whether a row passes the rule at this index.
@@ -70,14 +76,14 @@ pub fn Proposer.passes(self, index: Size, row: [Value]) -> Bool {
 // Fills in a row in the model's order. A value that isn't computed comes from a donor, which is a
 // random source row in the leaf that matches the row so far.
 pub fn Proposer.propose(self, edit rng: Rng) -> Proposal {
-  claim if result is :row(row) { @model.can_give(row) }
+  claim if result is :row(row) { @model.can_give_with(row, @steps) }
   claim if result is :stopped_by_rule(index) {
-    index < @rules.size and can_break(@model, @rules[index])
+    index < @rules.size and can_break(@model, @rules[index], @steps)
   }
 
   claim if result is :stopped_by_value(position) {
     position < @model.source.columns.size
-      and @model.can_offer_bad_value(@model.source.columns[position].name)
+      and @model.can_offer_bad_value_with(@model.source.columns[position].name, @steps)
   }
 
   source = @model.source
@@ -87,7 +93,7 @@ pub fn Proposer.propose(self, edit rng: Rng) -> Proposal {
   var row_ranks = List.filled(2 * row.size, Size(0))
   for turn, position in @model.order {
     // Every column so far has a value that the columns before it lead to.
-    invariant @model.can_begin(row, turn) and row_ranks.size == 2 * row.size
+    invariant @model.can_begin(row, turn, @steps) and row_ranks.size == 2 * row.size
 
     // The trees are asked about the row's own values and gaps.
     invariant every earlier in @model.order[..turn] { @model.is_ranked(earlier, row, row_ranks) }
@@ -100,10 +106,10 @@ pub fn Proposer.propose(self, edit rng: Rng) -> Proposal {
         return :stopped_by_value(position)
       }
 
-      proof models.value_extends_row(@model, turn, before, row[position], row)
+      proof models.value_extends_row(@model, turn, before, row[position], row, @steps)
       proof models.ranks_are_kept(@model, turn, before, ranks_before, row, row_ranks)
       broken = @broken_rule(position, row) else continue
-      proof broken_early_is_broken(@model, @rules[broken], row, turn + 1)
+      proof broken_early_is_broken(@model, @rules[broken], row, turn + 1, @steps)
       return :stopped_by_rule(broken)
     }
 
@@ -111,22 +117,23 @@ pub fn Proposer.propose(self, edit rng: Rng) -> Proposal {
     donors = @model.donors(position, row_ranks)
     for tried in 1..=donors_per_cell {
       invariant donors == @model.matching_leaf(position, row)
-      invariant @model.can_begin(row, turn) and row_ranks.size == 2 * row.size
+      invariant @model.can_begin(row, turn, @steps) and row_ranks.size == 2 * row.size
 
       donor = rng.choice(donors) else panic("no leaf is empty")
       spec before = row
       spec ranks_before = row_ranks
-      prove @model.offers(position, row, @model.gift(donor, position, row))
+      spec step = @roundings[position].step
+      prove @model.offers(position, row, rounded(@model.gift(donor, position, row), step), step)
       if not @model.donate(donor, position, @roundings[position], edit row, edit row_ranks) {
         return :stopped_by_value(position)
       }
 
-      proof models.value_extends_row(@model, turn, before, row[position], row)
+      proof models.value_extends_row(@model, turn, before, row[position], row, @steps)
       proof models.ranks_are_kept(@model, turn, before, ranks_before, row, row_ranks)
       broken = @broken_rule(position, row) else break
 
       // Giving up here blames the rule truly, though the row isn't finished.
-      proof broken_early_is_broken(@model, @rules[broken], row, turn + 1)
+      proof broken_early_is_broken(@model, @rules[broken], row, turn + 1, @steps)
 
       // If the donor's own row breaks a rule too, the rules are selecting a part of the source.
       // Then the whole row has to go, so that its earlier columns also come to look like that part.
@@ -150,25 +157,32 @@ fn Proposer.broken_rule(self, position: Size, row: [Value]) -> Size? {
   @due[position].first_where(index => not @passes(index, row))
 }
 
-// Whether the model can give a row that breaks the rule. A declared column may keep a row from
-// being finished, so then it's enough to give the row as far as the rule's last column.
-pub spec fn can_break(model: Model, rule: Rule) -> Bool {
+// Whether the model can give a row that breaks the rule. A declared column or a step may keep a
+// row from being finished, so then it's enough to give the row as far as the rule's last column.
+pub spec fn can_break(model: Model, rule: Rule, steps: [Step]) -> Bool {
   any row: List<Value> {
     not rule.is_met_by(model.source.columns, row)
-      and (model.can_give(row)
-        or (not model.declares_nothing() and any turns in 0..=model.order.size {
-          model.can_begin(row, turns) and is_testable(rule, model, turns)
-        }))
+      and (model.can_give_with(row, steps)
+        or (not (model.declares_nothing() and steps.is_empty())
+          and any turns in 0..=model.order.size {
+            model.can_begin(row, turns, steps) and is_testable(rule, model, turns)
+          }))
   }
 }
 
 // A rule that stops a row part way would also be broken by the finished row.
-proof fn broken_early_is_broken(model: Model, rule: Rule, row: [Value], turns: Size) {
-  require model.can_begin(row, turns) and is_testable(rule, model, turns)
+proof fn broken_early_is_broken(
+  model: Model,
+  rule: Rule,
+  row: [Value],
+  turns: Size,
+  steps: [Step],
+) {
+  require model.can_begin(row, turns, steps) and is_testable(rule, model, turns)
   require not rule.is_met_by(model.source.columns, row)
-  claim can_break(model, rule)
+  claim can_break(model, rule, steps)
 
-  if model.declares_nothing() {
+  if model.declares_nothing() and steps.is_empty() {
     models.begun_row_can_be_finished(model, row, turns)
     rules.other_columns_are_ignored(rule, model.source.columns, row, model.finished(row, turns))
   }

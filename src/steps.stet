@@ -37,6 +37,21 @@ pub spec fn are_acceptable(steps: [Step], columns: [Column]) -> Bool {
     }
 }
 
+// The size of the step for the column with this name.
+pub spec fn size_for(steps: [Step], name: Str) -> F64? {
+  at = steps.find_where(step => step.column == name) else return none
+  steps[at].size
+}
+
+// What's left of a drawn value after its column's step, if there is one.
+pub spec fn rounded(value: Value, step: F64?) -> Value {
+  if step is some(size) and value is :number(number) {
+    :number(decimals.round(number, size))
+  } else {
+    value
+  }
+}
+
 pub fn validate(steps: [Step], source: Table) fails StepError {
   claim never panics
   claim succeeds == are_acceptable(steps, source.columns)

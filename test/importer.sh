@@ -1,7 +1,8 @@
 #!/bin/sh
 # A program that relies on this package's claims proves them again, with its own custom functions
 # and with less taken for granted. This checks that it can, with no custom rule, and with the one in
-# README.md, which would panic on the wrong columns. Then it does the same with declared columns.
+# README.md, which would panic on the wrong columns. Then it does the same with declared columns
+# and steps.
 set -eu
 
 package=$PWD
@@ -40,7 +41,7 @@ END
 done
 
 cat > src/main.stet <<END
-import local/lookalike { Declaration, Table, Value }
+import local/lookalike { Declaration, DrawOptions, Step, Table, Value }
 
 fn fee(call: [Value]) -> Value { :number(call[1].as_number() - call[0].as_number()) }
 
@@ -51,6 +52,15 @@ pub fn draw_calls(source: Table) -> Table {
 
   declared = [Declaration.gap("end", "start"), Declaration.computed("fee", ["start", "end"], fee)]
   lookalike.draw(lookalike.learn_with(source, ["start", "end", "fee"], declared), 10).drawn
+}
+
+pub fn draw_minutes(source: Table) -> Table {
+  claim if succeeds {
+    result.rows.size == 10 and every row in result.rows { source.admits(row) }
+  }
+
+  options = DrawOptions { steps: [Step { column: "start", size: 60.0 }] }
+  lookalike.draw(lookalike.learn(source, ["start", "end"]), 10, [], options).drawn
 }
 
 fn main() {}
