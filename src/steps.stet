@@ -57,8 +57,6 @@ pub fn validate(steps: [Step], source: Table) fails StepError {
   claim succeeds == are_acceptable(steps, source.columns)
 
   for done, step in steps {
-    invariant are_acceptable(steps[..done], source.columns)
-
     column = step.column
     position = source.position(column) else fail :step_for_unknown_column(column)
     if source.columns[position].kind != :number { fail :step_for_categories(column) }

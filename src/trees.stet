@@ -105,6 +105,8 @@ pub fn grow(columns: [RankedColumn], earlier: [Size], target: Size, limits: Tree
   var level_start: Size = 0
   for _ in 0..limits.max_depth {
     invariant tree.asks_only(earlier) and tree.sorts(columns, row_count)
+
+    // The deepest level has only leaves so far.
     invariant every i in level_start..tree.nodes.size { tree.nodes[i] is :leaf(_) }
 
     level_end = tree.nodes.size
