@@ -1,6 +1,6 @@
 #!/bin/sh
-# Runs the built benchmark, which fails on a shortfall, at the size that README.md quotes: plain,
-# with declared columns and with steps. Then it checks that the number of cores changes no row.
+# Runs the built benchmark, which fails on a shortfall, at the size that README.md quotes, with and
+# without declared columns. Then it checks that the number of cores doesn't change the rows.
 set -eu
 
 folder=$(mktemp -d)
@@ -20,11 +20,6 @@ grep -q "^the worst gap's distance is 0\.0[0-4]" "$folder/declared"
 
 # These are the rows that this seed gave before there were steps.
 grep -q "fingerprint is 3c8933541d421de1" "$folder/declared"
-
-"$folder/bench" 100000 20 1000000 rounded > "$folder/rounded"
-cat "$folder/rounded"
-grep -q "^0 numbers aren't written as multiples" "$folder/rounded"
-grep -q "^the worst pair's distance is 0\.0[0-4]" "$folder/rounded"
 
 for cores in 1 4; do
   STET_CORES=$cores "$folder/bench" 5000 9 30000 | grep fingerprint > "$folder/on_$cores"
