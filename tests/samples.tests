@@ -56,3 +56,18 @@ pub fn different_rows(
   text = lookalike.to_csv(lookalike.draw(model, 1000, rules, options).drawn)
   Set.of(text.lines()[1..].map(line => copy line)).keys().sorted()
 }
+
+// Each column is of the kind that it has in the first row.
+pub fn table_of(names: [Text], rows: [List<Value>]) -> Table {
+  columns = List.filled_by(names.size, at => Column {
+    name: names[at],
+    kind: if rows[0][at] is :number(_) { :number } else { :category },
+  })
+
+  Table.new(columns, rows)
+}
+
+// Learns the source in its own order with the default limits, and draws from it.
+pub fn redrawn(source: Table, count: Size) -> List<List<Value>> {
+  lookalike.draw(in_own_order(source, []), count).drawn.rows
+}
