@@ -12,6 +12,7 @@ None.
 6. Every value in a gap column is its row's base plus the gap of a source row in the matching leaf. Every value in a computed column is what my function gives for its row. Every other value is a source value from its matching leaf. In a column with a step, I get the multiple of the step that's nearest to that number instead, within the limit on digits.
 7. A draw gives up only when a row has used all of its tries, and the reasons that I'm given are true.
 8. A table, declarations, rules and steps that were accepted never cause a panic, unless my own function does, or my rules are nested deeply enough to fill the stack.
+9. If I rename categories one for one, in my source, rules and functions, a seed gives the same rows under the new names.
 
 ## Other rules
 - A missing number is refused, whether it's a blank, a NaN or an infinity. A blank category is a category like any other.
@@ -23,6 +24,7 @@ None.
 - A source with no rows is refused. One with fewer rows than the minimum is accepted, and each tree is then a single leaf.
 - Drawn rows may repeat each other, even when copies of the source are banned.
 - Categories and column names are compared exactly, with their case and spaces. 0 equals -0.
+- Reordering the source's rows may change a seed's rows, though relationships are still kept.
 - The same source, order, limits, rules and options give the same rows on any number of cores, and a longer draw starts with the rows of a shorter one.
 - A rule that names an unknown column, a column of the wrong kind or a limit of NaN is refused before anything is drawn. A rule may name a category that the source lacks.
 - A value that breaks a rule is drawn again from its leaf, from at most 20 donors in all, and then the row starts again. It starts again at once if the donor's own row breaks a rule on that column, so a rule that selects a part of the source by one column gives rows that look like that part. With a rule on several columns, that's only roughly so.

@@ -3,7 +3,8 @@
 
 import ./tables { Kind, Table, Value }
 
-// There's a rank for each row. Categories are ranked by their spelling.
+// There's a rank for each row. A category's is the first row that has it, so that nothing that's
+// learned can depend on its spelling.
 pub data RankedColumn { kind: Kind, ranks: List<Size> }
 
 // Whether there's a rank for each of this many rows, and each is below that number.
@@ -35,7 +36,7 @@ pub fn rank_column(source: Table, position: Size) -> RankedColumn {
   kind = source.columns[position].kind
   ranks = match kind {
     :number => middle_ranks(source.numbers(position))
-    :category => middle_ranks(source.categories(position))
+    :category => first_rows(source.categories(position))
   }
 
   RankedColumn { kind, ranks }
@@ -49,6 +50,22 @@ pub fn rank_numbers(numbers: [F64]) -> RankedColumn {
   }
 
   RankedColumn { kind: :number, ranks: middle_ranks(numbers) }
+}
+
+fn first_rows(categories: [Str]) -> List<Size> {
+  claim result.size == categories.size
+  claim every row, first in result { categories.find(categories[row]) == first }
+
+  var firsts = Map<Text, Size>(), ranks = List<Size>()
+  for row, category in categories {
+    invariant ranks.size == row
+    invariant every name: Text { firsts.get(name) == categories[..row].find(name) }
+    invariant every done, first in ranks { categories.find(categories[done]) == first }
+
+    ranks.push(firsts.get_or_insert(category, row))
+  }
+
+  ranks
 }
 
 // Equal values share the middle of the places that they'd have in sorted order.

@@ -1,13 +1,13 @@
 expect middle_ranks([1e300, -4.0, 2.5]) == [2, 0, 1]
 expect middle_ranks([0.0, -0.0, 0.0, 1.0]) == [1, 1, 1, 3]
 
-test "categories are ranked by their spelling" {
+test "a category is ranked by the first row that has it" {
   sizes = Table.new(
     [tables.Column { name: "size", kind: :category }],
     [[:category("small")], [:category("large")], [:category("small")]],
   )
 
-  expect rank_column(sizes, 0) == RankedColumn { kind: :category, ranks: [2, 0, 2] }
+  expect rank_column(sizes, 0) == RankedColumn { kind: :category, ranks: [0, 1, 0] }
 }
 
 test "ranks are in the same order as their values" (values: List<u8>) {

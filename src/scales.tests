@@ -14,7 +14,7 @@ test "a number has the rank of the nearest in the source" {
 
 test "a category has its own rank" {
   scale = scale_of(:category, [:category("small"), :category("large"), :category("small")])
-  expect scale.rank(:category("large")) == 0 and scale.rank(:category("small")) == 2
+  expect scale.rank(:category("large")) == 1 and scale.rank(:category("small")) == 0
 }
 
 test "a value that the column can't hold has no rank" {

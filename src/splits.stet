@@ -1,7 +1,11 @@
 // Finds the question about an earlier column that best divides some of the source's rows.
 
+part category_orders
+
+import ./classes { Classes }
 import ./purity { Scorer }
 import ./ranks { RankedColumn }
+import ./tables { Kind }
 
 // Both cases are in terms of ranks, and not values.
 pub type Question = at_most(Size) | among(Set<Size>)
@@ -22,8 +26,9 @@ pub spec fn Split.follows_answers(self, ranks: [Size]) -> Bool {
     and every row in @no { row < ranks.size and not @question.is_true_of(ranks[row]) }
 }
 
-// A source row, with its ranks in the column that's asked about and the one that's being learned.
-data Point { row: Size, asked: Size, target: Size }
+// A source row, with its ranks in the column that's asked about and the one that's being learned,
+// and its class in the second.
+data Point { row: Size, asked: Size, target: Size, class: Size }
 
 // Divides the points into the first `at` and the rest.
 data Cut { column: Size, points: List<Point>, at: Size, purity: F64 }
@@ -83,9 +88,10 @@ pub fn best_split(
   claim if result is some(split) { split.yes.size >= min_leaf and split.no.size >= min_leaf }
   claim if result is some(split) { is_permutation(split.yes + split.no, rows) }
 
-  targets = columns[target].ranks
-  if rows.size / 2 < min_leaf or rows.all(row => targets[row] == targets[rows[0]]) { return none }
+  targets = rows.map(row => columns[target].ranks[row])
+  if rows.size / 2 < min_leaf or targets.all(rank => rank == targets[0]) { return none }
 
+  classed = classes.classify(targets)
   var best: Cut? = none
   for column in earlier {
     invariant if best is some(cut) {
@@ -95,7 +101,11 @@ pub fn best_split(
         and min_leaf <= cut.at <= rows.size - min_leaf
     }
 
-    points = line_up(columns[column], targets, rows)
+    var points = points_of(columns[column], rows, targets, classed)
+    if columns[column].kind == :category {
+      line_up(edit points, columns[target].kind, classed.count)
+    }
+
     (at, purity) = best_cut(points, min_leaf, edit scorer) else continue
     if best is some(rival) and rival.purity >= purity { continue }
     best = Cut { column, points, at, purity }
@@ -109,42 +119,47 @@ pub fn best_split(
   }
 }
 
-// Puts the rows in an order where each question that's worth asking is a cut. Categories have too
-// many subsets to try, so they go by their mean target, which puts those that behave alike
-// together.
-fn line_up(asked: RankedColumn, targets: [Size], rows: [Size]) -> List<Point> {
-  proved require every row in rows { row < asked.ranks.size and row < targets.size }
+// Returns a point for each row, sorted by the column that's asked about.
+fn points_of(asked: RankedColumn, rows: [Size], targets: [Size], classed: Classes) -> List<Point> {
+  proved require every row in rows { row < asked.ranks.size }
+  proved require targets.size == rows.size and classed.of_rows.size == rows.size
   claim is_permutation(result.map(point => point.row), rows)
   claim is_lined_up(result, asked)
-  claim every point in result { point.target == targets[point.row] }
-  claim never panics
-
-  var points = rows.map(row => Point { row, asked: asked.ranks[row], target: targets[row] })
-  spec unsorted = points
-  points.sort_by_int(point => point.asked)
-  if asked.kind == :category {
-    places = places_by_mean(points)
-    points.sort_by_int(
-      point => places.position(point.asked) else panic("every category has a place")
-    )
+  claim every point in result {
+    targets.has(point.target) and classed.of_rows.has(point.class)
   }
 
+  claim never panics
+
+  var points = List.filled_by(rows.size, at => Point {
+    row: rows[at],
+    asked: asked.ranks[rows[at]],
+    target: targets[at],
+    class: classed.of_rows[at],
+  })
+
+  spec unsorted = points
+  points.sort_by_int(point => point.asked)
   proof permutation_map(points, unsorted, point => point.row)
   prove identical(unsorted.map(point => point.row), rows)
   points
 }
 
-// Lists the categories of points that are sorted by category, with the lowest mean target first.
-fn places_by_mean(points: [Point]) -> Set<Size> {
-  claim every point in points { result.has(point.asked) }
+// Moves points that are grouped by category into an order where each question that's worth asking
+// is a cut.
+fn line_up(edit points: List<Point>, target_kind: Kind, class_count: Size) {
+  proved require every point in points { point.class < class_count }
+  claim is_permutation(points, old points) and is_grouped(points)
+  claim never panics
 
-  var means = points.chunks_by(point => point.asked).map(group => {
-    (group.sum(point => F64(point.target)) / F64(group.size), group[0].asked)
-  })
-
+  groups = points.chunks_by(point => point.asked)
   proof every_category_has_a_group(points)
-  means.sort()
-  Set.of(means.map(((_, category)) => category))
+  places = match target_kind {
+    :number => places_by_mean(groups)
+    :category => places_by_classes(groups, class_count)
+  }
+
+  points.sort_by_int(point => places.position(point.asked) else panic("every category has a place"))
 }
 
 proof fn every_category_has_a_group(points: [Point]) {

@@ -11,15 +11,13 @@ stet build bench/main.stet -o "$folder/bench"
 cat "$folder/large"
 grep -q "^the worst pair's distance is 0\.0[0-4]" "$folder/large"
 
-# These are the rows that this seed gave before columns could be declared.
-grep -q "fingerprint is 78ee4e93029d1efa" "$folder/large"
+# A seed's rows should only change on purpose.
+grep -q "fingerprint is a0d4386347d088d9" "$folder/large"
 
 "$folder/bench" 100000 20 1000000 declared > "$folder/declared"
 cat "$folder/declared"
 grep -q "^the worst gap's distance is 0\.0[0-4]" "$folder/declared"
-
-# These are the rows that this seed gave before there were steps.
-grep -q "fingerprint is 3c8933541d421de1" "$folder/declared"
+grep -q "fingerprint is bd256121130db6b1" "$folder/declared"
 
 for cores in 1 4; do
   STET_CORES=$cores "$folder/bench" 5000 9 30000 | grep fingerprint > "$folder/on_$cores"
