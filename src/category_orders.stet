@@ -3,60 +3,72 @@
 
 part of splits
 
-// More rounds tell sparser groups apart, but each is another pass over the rows.
+// More rounds tell sparser groups apart, but each takes another pass.
 const rounds = 6
 
-// Lists the groups' categories, with the lowest mean target first. Each group has the points of one
-// category.
-fn places_by_mean(groups: [[Point]]) -> Set<Size> {
-  proved require every group in groups { group.size > 0 }
-  claim every group in groups { result.has(group[0].asked) }
-
-  var means = groups.map(group => {
-    (group.sum(point => F64(point.target)) / F64(group.size), group[0].asked)
-  })
-
-  means.sort()
-  Set.of(means.map(((_, category)) => category))
-}
-
-// Lists the groups' categories so that those with the same classes are together. A mean can't do
-// that, since the classes on both sides of another have the same mean as it does.
-fn places_by_classes(groups: [[Point]], class_count: Size) -> Set<Size> {
-  proved require are_classed(groups, class_count)
-  claim every group in groups { result.has(group[0].asked) }
-
-  (islands, scores) = (islands_of(groups, class_count), class_scores(groups, class_count))
-  var keys =
-    groups.map(group => (islands[group[0].class], mean_score(group, scores), group[0].asked))
-
-  keys.sort()
-  Set.of(keys.map(((_, _, category)) => category))
-}
-
-spec fn are_classed(groups: [[Point]], class_count: Int) -> Bool {
-  every group in groups {
-    group.size > 0 and every point in group { point.class < class_count }
+// Returns the groups' points, with the groups in that order. Each has the points of one category.
+fn line_up(groups: [[Point]], measure: Measure, values: [Size], class_count: Size) -> List<Point> {
+  keys = match measure {
+    :means =>
+      groups.map(group => (Size(0), group.sum(point => F64(values[point.index])) / F64(group.size)))
+    :classes => keys_by_classes(groups, values, class_count)
   }
+
+  var points = List<Point>()
+  points.reserve(groups.sum(group => group.size))
+  for at in keys.sorted_indexes((a, b) => a < b) { points.extend(groups[at]) }
+
+  points
 }
 
-// Returns for each class the lowest that it's linked to, by any chain of groups that share a class.
-// This finds an exact relationship however few rows each category has, which the scores may not.
-fn islands_of(groups: [[Point]], class_count: Size) -> List<Size> {
-  proved require are_classed(groups, class_count)
-  claim result.size == class_count
+// How many of a group's points have a class.
+data Cell { group: Size, class: Size, count: F64 }
 
-  var links = List.filled_by(class_count, class => Size(class))
-  for group in groups {
-    var island = follow(edit links, group[0].class)
-    for point in group {
-      other = follow(edit links, point.class)
-      links[max(island, other)] = min(island, other)
-      island = min(island, other)
+// Returns a key for each group, which sorts those with the same classes together. A mean can't do
+// that, since the classes on both sides of another have the same mean as it does.
+fn keys_by_classes(groups: [[Point]], classes: [Size], class_count: Size) -> List<(Size, F64)> {
+  cells = cells_of(groups, classes, class_count)
+  islands = islands_of(cells, groups.size, class_count)
+  scores = scores_of(cells, groups.size, class_count)
+  List.filled_by(groups.size, group => (islands[group], scores[group]))
+}
+
+// Leaves out the empty cells, and keeps each group's together.
+fn cells_of(groups: [[Point]], classes: [Size], class_count: Size) -> List<Cell> {
+  var cells = List<Cell>(), latest = List.filled(class_count, -1)
+  for group, points in groups {
+    start = cells.size
+    for point in points {
+      class = classes[point.index]
+      if latest[class] < start {
+        latest[class] = cells.size
+        cells.push(Cell { group, class, count: 0.0 })
+      }
+
+      cells[latest[class]].count += 1.0
     }
   }
 
-  List.filled_by(class_count, class => follow(edit links, class))
+  cells
+}
+
+// Returns for each group the lowest class that it's linked to, by any chain of shared classes. This
+// finds an exact relationship however few rows each category has, which the scores may not.
+fn islands_of(cells: [Cell], group_count: Size, class_count: Size) -> List<Size> {
+  var links = List.filled_by(class_count, class => Size(class))
+  var islands = List.filled(group_count, Size(0))
+  for at, cell in cells {
+    var island = follow(edit links, cell.class)
+    if at > 0 and cells[at - 1].group == cell.group {
+      other = islands[cell.group]
+      links[max(island, other)] = min(island, other)
+      island = min(island, other)
+    }
+
+    islands[cell.group] = island
+  }
+
+  islands.map(class => follow(edit links, class))
 }
 
 // Returns the class at the end of this one's links, and shortens the way there.
@@ -76,39 +88,39 @@ fn follow(edit links: List<Size>, class: Size) -> Size {
   at
 }
 
-// Gives similar scores to classes that occur in the same groups, by reciprocal averaging. In each
-// round, a group takes the mean score of its points' classes, and a class that of its points'
-// groups.
-fn class_scores(groups: [[Point]], class_count: Size) -> List<F64> {
-  proved require are_classed(groups, class_count)
-  claim result.size == class_count
-
-  var sizes = List.filled(class_count, 0.0)
-  for group in groups {
-    for point in group { sizes[point.class] += 1.0 }
+// Gives similar scores to groups that have the same classes, by reciprocal averaging. In each
+// round, a class takes the mean score of its points' groups, and a group that of its points'
+// classes.
+fn scores_of(cells: [Cell], group_count: Size, class_count: Size) -> List<F64> {
+  var group_sizes = List.filled(group_count, 0.0), class_sizes = List.filled(class_count, 0.0)
+  for cell in cells {
+    group_sizes[cell.group] += cell.count
+    class_sizes[cell.class] += cell.count
   }
 
   // The classes' own order is a fair first guess. Their scores are unevenly spaced, or else the
   // outer ones could average to exactly the middle one's, and no round would part them.
-  var scores = List.filled_by(class_count, class => F64(class).sqrt())
+  var scores = List.filled(group_count, 0.0)
+  for cell in cells { scores[cell.group] += cell.count * F64(cell.class).sqrt() }
+  average(edit scores, group_sizes)
+
+  var class_scores = List.filled(class_count, 0.0)
   for _ in 0..rounds {
-    // Without this, the differences would be lost beside what all the scores have in common.
-    center = List.filled_by(class_count, class => scores[class] * sizes[class]).sum() / sizes.sum()
+    class_scores.fill(0.0)
+    for cell in cells { class_scores[cell.class] += cell.count * scores[cell.group] }
+    average(edit class_scores, class_sizes)
 
-    var totals = List.filled(class_count, 0.0)
-    for group in groups {
-      score = mean_score(group, scores) - center
-      for point in group { totals[point.class] += score }
-    }
-
-    for class in 0..class_count { scores[class] = totals[class] / sizes[class] }
+    scores.fill(0.0)
+    for cell in cells { scores[cell.group] += cell.count * class_scores[cell.class] }
+    average(edit scores, group_sizes)
   }
 
   scores
 }
 
-fn mean_score(group: [Point], scores: [F64]) -> F64 {
-  proved require every point in group { point.class < scores.size }
-
-  group.sum(point => scores[point.class]) / F64(group.size)
+// Turns each total into a mean, less the mean of them all. Otherwise their differences would be
+// lost beside what they have in common.
+fn average(edit totals: List<F64>, sizes: [F64]) {
+  center = totals.sum() / sizes.sum()
+  for at, size in sizes { totals[at] = totals[at] / size - center }
 }

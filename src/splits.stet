@@ -5,7 +5,6 @@ part category_orders
 import ./classes { Classes }
 import ./purity { Scorer }
 import ./ranks { RankedColumn }
-import ./tables { Kind }
 
 // Both cases are in terms of ranks, and not values.
 pub type Question = at_most(Size) | among(Set<Size>)
@@ -26,31 +25,29 @@ pub spec fn Split.follows_answers(self, ranks: [Size]) -> Bool {
     and every row in @no { row < ranks.size and not @question.is_true_of(ranks[row]) }
 }
 
-// A source row, with its ranks in the column that's asked about and the one that's being learned,
-// and its class in the second.
-data Point { row: Size, asked: Size, target: Size, class: Size }
+// A cut is judged by how far apart it sets its sides' mean ranks, or their classes.
+type Measure = means | classes
 
-// Divides the points into the first `at` and the rest.
-data Cut { column: Size, points: List<Point>, at: Size, purity: F64 }
+// A row, by its index among those being split, with its rank in the column that's asked about.
+data Point { index: Size, asked: Size }
 
-// Whether the points carry this column's ranks, and the cut parts no two that have the same one.
-// For numbers, it also has all the lower ones on its first side.
-spec fn Cut.is_clean(self, asked: RankedColumn) -> Bool {
-  0 < @at < @points.size
-    and is_lined_up(@points, asked)
-    and @points[@at - 1].asked != @points[@at].asked
+// Whether there's a point for each row, with equal ranks together and numbers in order.
+spec fn is_lined_up(points: [Point], asked: RankedColumn, rows: [Size]) -> Bool {
+  are_points_of(points, asked.ranks, rows) and match asked.kind {
+    :number => points.sorted((a, b) => a.asked < b.asked)
+    :category => is_grouped(points)
+  }
 }
 
-// Whether the points carry this column's ranks, with equal ones together and numbers in order.
-spec fn is_lined_up(points: [Point], asked: RankedColumn) -> Bool {
-  (every point in points {
-    point.row < asked.ranks.size and point.asked == asked.ranks[point.row]
-  })
-    and match asked.kind {
-      :number => points.sorted((a, b) => a.asked < b.asked)
-      :category => is_grouped(points)
-    }
+spec fn are_points_of(points: [Point], ranks: [Size], rows: [Size]) -> Bool {
+  is_permutation(points.map(point => row_of(point, rows)), rows) and every point in points {
+    point.index < rows.size
+      and rows[point.index] < ranks.size
+      and point.asked == ranks[rows[point.index]]
+  }
 }
+
+spec fn row_of(point: Point, rows: [Size]) -> Size { rows.get(point.index) else 0 }
 
 spec fn is_grouped(points: [Point]) -> Bool {
   every last in 0..points.size {
@@ -72,15 +69,14 @@ pub fn best_split(
   target: Size,
   rows: [Size],
   min_leaf: Size,
-  edit scorer: Scorer,
+  scorer: Scorer,
 ) -> Split? {
-  spec row_count = (old scorer).row_count()
+  spec row_count = scorer.row_count()
   proved require target < columns.size and every column in earlier { column < columns.size }
   proved require columns[target].has_rows(row_count)
   proved require every column in earlier { columns[column].has_rows(row_count) }
   proved require rows.size <= row_count and every row in rows { row < row_count }
   claim never panics
-  claim scorer.row_count() == row_count
   claim if result is some(split) {
     earlier.has(split.column) and split.follows_answers(columns[split.column].ranks)
   }
@@ -91,115 +87,89 @@ pub fn best_split(
   targets = rows.map(row => columns[target].ranks[row])
   if rows.size / 2 < min_leaf or targets.all(rank => rank == targets[0]) { return none }
 
-  classed = classes.classify(targets)
-  var best: Cut? = none
+  kind = columns[target].kind
+  (classed, error) = (classes.classify(kind, targets), purity.squared_error(targets))
+
+  // Means show a slight trend best, but can't see a group that lies on both sides of another.
+  measures: List<Measure> = if kind == :number { [:means, :classes] } else { [:classes] }
+
+  var best: Split? = none, best_merit = -F64.infinity()
   for column in earlier {
-    invariant if best is some(cut) {
-      is_permutation(cut.points.map(point => point.row), rows)
-        and earlier.has(cut.column)
-        and cut.is_clean(columns[cut.column])
-        and min_leaf <= cut.at <= rows.size - min_leaf
-    }
+    invariant if best is some(split) { is_sound(split, columns, earlier, rows, min_leaf) }
 
-    var points = points_of(columns[column], rows, targets, classed)
-    if columns[column].kind == :category {
-      line_up(edit points, columns[target].kind, classed.count)
-    }
+    asked = columns[column]
+    sorted = sorted_points(asked, rows)
+    groups = if asked.kind == :category { sorted.chunks_by(point => point.asked) } else { [] }
+    for measure in measures {
+      invariant if best is some(split) { is_sound(split, columns, earlier, rows, min_leaf) }
 
-    (at, purity) = best_cut(points, min_leaf, edit scorer) else continue
-    if best is some(rival) and rival.purity >= purity { continue }
-    best = Cut { column, points, at, purity }
+      values = if measure == :means { targets[..] } else { classed.of_rows[..] }
+      lined_up = line_up(groups, measure, values, classed.count)
+      points = if asked.kind == :category { lined_up[..] } else { sorted[..] }
+      in_order = points.map(point => values[point.index])
+      gains = match measure {
+        :means => purity.gains_by_means(in_order)
+        :classes => scorer.gains_by_classes(in_order, classed.count)
+      }
+
+      at = best_cut(points, gains, min_leaf) else continue
+      merit = match measure {
+        :means => purity.as_likelihood(gains[at], error, rows.size)
+        :classes if kind == :number =>
+          gains[at] - purity.allowance(classed.count, max(groups.size, 1))
+        :classes => gains[at]
+      }
+
+      if merit <= best_merit { continue }
+      best_merit = merit
+      best = match asked.kind {
+        :number => split_numbers(column, points, at, rows)
+        :category => split_categories(column, points, at, rows)
+      }
+    }
   }
 
-  cut = try best
-  asked = columns[cut.column]
-  match asked.kind {
-    :number => split_numbers(cut)
-    :category => split_categories(cut)
-  }
+  best
 }
 
-// Returns a point for each row, sorted by the column that's asked about.
-fn points_of(asked: RankedColumn, rows: [Size], targets: [Size], classed: Classes) -> List<Point> {
-  proved require every row in rows { row < asked.ranks.size }
-  proved require targets.size == rows.size and classed.of_rows.size == rows.size
-  claim is_permutation(result.map(point => point.row), rows)
-  claim is_lined_up(result, asked)
-  claim every point in result {
-    targets.has(point.target) and classed.of_rows.has(point.class)
-  }
-
-  claim never panics
-
-  var points = List.filled_by(rows.size, at => Point {
-    row: rows[at],
-    asked: asked.ranks[rows[at]],
-    target: targets[at],
-    class: classed.of_rows[at],
-  })
-
-  spec unsorted = points
+fn sorted_points(asked: RankedColumn, rows: [Size]) -> List<Point> {
+  var points = List.filled_by(rows.size, index => Point { index, asked: asked.ranks[rows[index]] })
   points.sort_by_int(point => point.asked)
-  proof permutation_map(points, unsorted, point => point.row)
-  prove identical(unsorted.map(point => point.row), rows)
   points
 }
 
-// Moves points that are grouped by category into an order where each question that's worth asking
-// is a cut.
-fn line_up(edit points: List<Point>, target_kind: Kind, class_count: Size) {
-  proved require every point in points { point.class < class_count }
-  claim is_permutation(points, old points) and is_grouped(points)
-  claim never panics
-
-  groups = points.chunks_by(point => point.asked)
-  proof every_category_has_a_group(points)
-  places = match target_kind {
-    :number => places_by_mean(groups)
-    :category => places_by_classes(groups, class_count)
-  }
-
-  points.sort_by_int(point => places.position(point.asked) else panic("every category has a place"))
+spec fn is_sound(
+  split: Split,
+  columns: [RankedColumn],
+  earlier: [Size],
+  rows: [Size],
+  min_leaf: Int,
+) -> Bool {
+  earlier.has(split.column)
+    and split.column < columns.size
+    and split.follows_answers(columns[split.column].ranks)
+    and split.yes.size >= min_leaf
+    and split.no.size >= min_leaf
+    and is_permutation(split.yes + split.no, rows)
 }
 
-proof fn every_category_has_a_group(points: [Point]) {
-  decreases points.size
-  claim every point in points {
-    any group in points.chunks_by(other => other.asked) { group[0].asked == point.asked }
-  }
-
-  if points.size > 0 {
-    spec groups = points.chunks_by(other => other.asked)
-    spec rest = points[groups[0].size..]
-    every_category_has_a_group(rest)
-  }
-}
-
-// Returns where to cut, and the purity that results. A tie goes to the more even cut, which keeps
-// the tree shallow.
-fn best_cut(points: [Point], min_leaf: Size, edit scorer: Scorer) -> (Size, F64)? {
-  proved require points.size <= scorer.row_count()
-  proved require every point in points { point.target < scorer.row_count() }
-  claim scorer.row_count() == (old scorer).row_count()
-  claim if result is some((at, _)) { min_leaf <= at <= points.size - min_leaf }
-  claim if result is some((at, _)) {
+// Returns where to cut. A tie goes to the more even cut, which keeps the tree shallow.
+fn best_cut(points: [Point], gains: [F64], min_leaf: Size) -> Size? {
+  proved require gains.size == points.size
+  claim if result is some(at) { min_leaf <= at <= points.size - min_leaf }
+  claim if result is some(at) {
     0 < at < points.size and points[at - 1].asked != points[at].asked
   }
 
-  var targets = points.map(point => point.target)
-  from_start = scorer.running_purity(targets)
-  targets.reverse()
-  from_end = scorer.running_purity(targets)
-
-  var best: (Size, F64)? = none, best_merit = (-F64.infinity(), 0)
+  var best: Size? = none, best_merit = (-F64.infinity(), 0)
   for at in 1..points.size {
+    if gains[at] < best_merit.0 { continue }
     smaller_side = min(at, points.size - at)
     if smaller_side < min_leaf or points[at - 1].asked == points[at].asked { continue }
 
-    purity = from_start[at] + from_end[points.size - at]
-    if (purity, smaller_side) > best_merit {
-      best = (at, purity)
-      best_merit = (purity, smaller_side)
+    if (gains[at], smaller_side) > best_merit {
+      best = at
+      best_merit = (gains[at], smaller_side)
     }
   }
 
@@ -207,20 +177,23 @@ fn best_cut(points: [Point], min_leaf: Size, edit scorer: Scorer) -> (Size, F64)
 }
 
 // A drawn row may have a number that's between the two sides, and then goes to the nearer one.
-fn split_numbers(cut: Cut) -> Split {
-  proved require 0 < cut.at < cut.points.size
+fn split_numbers(column: Size, points: [Point], at: Size, rows: [Size]) -> Split {
+  proved require 0 < at < points.size
 
-  Cut { column, points, at, .. } = cut
   limit = (points[at - 1].asked + points[at].asked) / 2
-  Split { column, question: :at_most(limit), yes: rows_of(points[..at]), no: rows_of(points[at..]) }
+  Split {
+    column,
+    question: :at_most(limit),
+    yes: rows_of(points[..at], rows),
+    no: rows_of(points[at..], rows),
+  }
 }
 
 // A drawn row may have a category that's on neither side. The question names those of the smaller
 // side, so that such a row goes with the majority.
-fn split_categories(cut: Cut) -> Split {
-  proved require cut.at < cut.points.size
+fn split_categories(column: Size, points: [Point], at: Size, rows: [Size]) -> Split {
+  proved require at < points.size
 
-  Cut { column, points, at, .. } = cut
   (fewer, more) = if at <= points.size / 2 {
     (points[..at], points[at..])
   } else {
@@ -228,7 +201,7 @@ fn split_categories(cut: Cut) -> Split {
   }
 
   categories = Set.of(fewer.map(point => point.asked))
-  Split { column, question: :among(categories), yes: rows_of(fewer), no: rows_of(more) }
+  Split { column, question: :among(categories), yes: rows_of(fewer, rows), no: rows_of(more, rows) }
 }
 
-fn rows_of(points: [Point]) -> List<Size> { points.map(point => point.row) }
+fn rows_of(points: [Point], rows: [Size]) -> List<Size> { points.map(point => rows[point.index]) }

@@ -5,16 +5,9 @@ fn categories(ranks: [Size]) -> RankedColumn { RankedColumn { kind: :category, r
 fn split_of(columns: [RankedColumn], min_leaf: Size) -> Split? {
   target = columns.size - 1
   row_count = columns[target].ranks.size
-  var scorer = Scorer.new(columns[target].kind, row_count)
+  scorer = Scorer.new(row_count)
   earlier = List.filled_by(target, at => Size(at))
-  best_split(
-    columns,
-    earlier,
-    target,
-    List.filled_by(row_count, at => Size(at)),
-    min_leaf,
-    edit scorer,
-  )
+  best_split(columns, earlier, target, List.filled_by(row_count, at => Size(at)), min_leaf, scorer)
 }
 
 test "the column that explains the target is chosen, and cut in the middle of its gap" {

@@ -96,7 +96,7 @@ pub fn grow(columns: [RankedColumn], earlier: [Size], target: Size, limits: Tree
   claim never panics
 
   row_count = columns[target].ranks.size
-  var scorer = Scorer.new(columns[target].kind, row_count)
+  scorer = Scorer.new(row_count)
   var tree = Tree {
     nodes: [:leaf(List.filled_by(row_count, row => Size(row)))],
     min_leaf: limits.min_leaf,
@@ -117,8 +117,8 @@ pub fn grow(columns: [RankedColumn], earlier: [Size], target: Size, limits: Tree
       invariant every i in at..tree.nodes.size { tree.nodes[i] is :leaf(_) }
 
       :leaf(rows) = tree.nodes[at] else panic("the newest level has only leaves")
-      split = splits.best_split(columns, earlier, target, rows, limits.min_leaf, edit scorer)
-        else continue
+      split =
+        splits.best_split(columns, earlier, target, rows, limits.min_leaf, scorer) else continue
       spec before = tree
       spec made = split
       tree.split_leaf(at, split)

@@ -12,12 +12,12 @@ cat "$folder/large"
 grep -q "^the worst pair's distance is 0\.0[0-4]" "$folder/large"
 
 # A seed's rows should only change on purpose.
-grep -q "fingerprint is a0d4386347d088d9" "$folder/large"
+grep -q "fingerprint is 7b0de9296c00e905" "$folder/large"
 
 "$folder/bench" 100000 20 1000000 declared > "$folder/declared"
 cat "$folder/declared"
 grep -q "^the worst gap's distance is 0\.0[0-4]" "$folder/declared"
-grep -q "fingerprint is bd256121130db6b1" "$folder/declared"
+grep -q "fingerprint is 4a5e74cfde32bb24" "$folder/declared"
 
 for cores in 1 4; do
   STET_CORES=$cores "$folder/bench" 5000 9 30000 | grep fingerprint > "$folder/on_$cores"

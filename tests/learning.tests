@@ -1,5 +1,6 @@
 import lookalike { DrawOptions, TreeLimits, Value }
-import ./samples { end, numbers, price, room, start, stays, stays_model }
+import random
+import ./samples { end, numbers, price, redrawn, room, start, stays, stays_model, table_of }
 
 fn is_priced_sensibly(row: [Value]) -> Bool {
   (row[room].as_category() == "suite") == (row[price].as_number() >= 300.0)
@@ -54,4 +55,45 @@ test "each row of the matching leaf is as likely a donor as any other" {
   drawn = lookalike.draw(lookalike.learn(source, ["a", "b"]), 5000).drawn
   expect drawn.rows.all(row => source.rows.has(row))
   for own in source.rows { expect 420 <= drawn.rows.count(row => row == own) <= 580 }
+}
+
+test "ten questions keep 500 groups to their own stretches of a column" {
+  var rng = random.new(1)
+  source = table_of(["age", "group", "amount"], List.filled_by(20_000, _ => {
+    amount = rng.below(10_000)
+    [:number(F64(rng.below(70))), :category("{amount / 20}"), :number(F64(amount))]
+  }))
+
+  expect redrawn(source, 2000).all(row => "{row[1]}" == "{(row[2].as_number() / 20.0).floor()}")
+}
+
+test "a slight trend is kept among unrelated columns" {
+  var rng = random.new(1)
+  source = numbers(["a", "b", "x", "y"], List.filled_by(2000, _ => {
+    x = rng.float()
+    [rng.float(), rng.float(), x, x + 2.0 * rng.normal()]
+  }))
+
+  (own, drawn) = (trend(source.rows), trend(redrawn(source, 10_000)))
+  expect drawn.is_near(own, own / 4.0)
+}
+
+// The covariance of the last two of four columns, where the first has a mean of a half.
+fn trend(rows: [List<Value>]) -> F64 {
+  rows.sum(row => (row[2].as_number() - 0.5) * (row[3].as_number() - 0.5)) / F64(rows.size)
+}
+
+// Only the few links between them show which products go together.
+test "two chains are kept apart when each shop and product has only a few rows" {
+  var rng = random.new(1)
+  source = table_of(["day", "shop", "product"], List.filled_by(10_000, i => {
+    shop = rng.below(2000)
+    [
+      :number(F64(i % 70)),
+      :category("{shop % 2}s{shop}"),
+      :category("{shop % 2}p{rng.below(1000)}"),
+    ]
+  }))
+
+  expect redrawn(source, 2000).count(row => row[1].as_category()[0] != row[2].as_category()[0]) <= 2
 }
