@@ -123,6 +123,7 @@ pub fn draw_rows(
     succeeds == steps.are_acceptable(options.steps, model.source.columns)
   }
 
+  claim never uses Rule.accepts except [Proposer.passes]
   claim if succeeds { result.0.columns == model.source.columns }
   claim if succeeds {
     every row in result.0.rows { may_return(row, model, rules, options) }
@@ -293,6 +294,7 @@ fn objection_to(
   spec source = proposer.model.source
   spec rules = proposer.rules
   proved require tables.is_row_of(source.columns, row) and is_the_ban(banned, source, options)
+  proved require proposer.model.can_give_with(row, proposer.steps)
   claim (result is none) == is_acceptable(row, source, rules, options)
   claim if result is some(objection) { objection.is_true_of(row, source, rules, options) }
 

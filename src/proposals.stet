@@ -48,6 +48,13 @@ spec fn is_testable(rule: Rule, model: Model, turns: Int) -> Bool {
   }
 }
 
+// Whether each number that the rule looks at has been rounded to its column's step, if it has one.
+spec fn is_rounded_for(rule: Rule, model: Model, row: [Value], steps: [Step]) -> Bool {
+  every position, column in model.source.columns {
+    if rule.mentions(column.name) { model.is_rounded(position, row, steps) }
+  }
+}
+
 // A rule is given by its index, and a value that its column can't hold by that column's position.
 pub type Proposal = row(List<Value>) | stopped_by_rule(Size) | stopped_by_value(Size)
 
@@ -65,9 +72,11 @@ pub fn Proposer.new(model: Model, rules: [Rule], steps: [Step]) -> Proposer {
   Proposer { model, rules, steps, lookups: rules.map(rule => Lookup.new(rule)), due, roundings }
 }
 
-// Whether a row passes the rule at this index.
+// Whether a row passes the rule at this index. A draw has no other way to try a rule, so this is
+// where to say what a rule may be given.
 pub fn Proposer.passes(self, index: Size, row: [Value]) -> Bool {
   proved require index < @rules.size and tables.is_row_of(@model.source.columns, row)
+  proved require is_rounded_for(@rules[index], @model, row, @steps)
   claim result == @rules[index].is_met_by(@model.source.columns, row)
 
   @rules[index].accepts(@lookups[index], @model.source, row)
@@ -148,6 +157,7 @@ pub fn Proposer.propose(self, edit rng: Rng) -> Proposal {
 // Returns the first rule that's due at this column, and that the row breaks.
 fn Proposer.broken_rule(self, position: Size, row: [Value]) -> Size? {
   proved require position < @due.size and tables.is_row_of(@model.source.columns, row)
+  proved require every index in @due[position] { is_rounded_for(@rules[index], @model, row, @steps) }
   claim if result is some(index) {
     index < @rules.size
       and @due[position].has(index)

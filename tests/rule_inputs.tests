@@ -1,6 +1,6 @@
 // What a rule is given to judge.
 
-import lookalike { DrawOptions, Rule, Step, Value }
+import lookalike { Declaration, DrawOptions, Model, Rule, Step, Value }
 import ./samples { different_rows, in_own_order, numbers, table_of }
 
 test "rules that accept the same rounded numbers give the same rows" {
@@ -32,4 +32,57 @@ test "a custom rule is only given rounded numbers" {
   model = in_own_order(numbers(["x"], [[12.4], [17.5], [31.2]]), [])
   steps = [Step { column: "x", size: 1.0 }]
   expect different_rows(model, [Rule.custom(["x"], is_small_whole)], steps: steps) == ["12", "18"]
+}
+
+type Number = Int where -9 <= it <= 9
+type Rows = List<[Number; 3]> where 1 <= it.size <= 6
+type Position = Size where it <= 2
+type Positions = List<Position> where it.size <= 3
+type StepSize = Int where 2 <= it <= 5
+type Sort = undeclared | gap | computed
+
+const names: List<Text> = ["a", "b", "c"]
+
+fn tripled(inputs: [Value]) -> Value { :number(inputs[0].as_number() * 3.0) }
+
+// Each column after the first may follow from the one before it.
+fn model_of(rows: Rows, sorts: [Sort; 2]) -> Model {
+  var declared = List<Declaration>()
+  for before, sort in sorts {
+    match sort {
+      :undeclared => {}
+      :gap => declared.push(:gap(names[before + 1], names[before]))
+      :computed => declared.push(:computed(names[before + 1], [names[before]], tripled))
+    }
+  }
+
+  in_own_order(numbers(names, rows.map(row => row.map(number => F64(number)))), declared)
+}
+
+fn steps_of(sizes: [StepSize?; 3]) -> List<Step> {
+  List
+    .filled_by(3, at => sizes[at].map(size => Step { column: names[at], size: F64(size) }))
+    .filter_map(step => step)
+}
+
+fn sum_is_low(values: [Value], sizes: [StepSize?]) -> Bool {
+  for at, size in sizes {
+    if size is some(step) and values[at].as_number() % F64(step) != 0.0 {
+      panic("{values[at]} isn't a multiple of {step}")
+    }
+  }
+
+  values.sum(value => value.as_number()) < 3.0
+}
+
+test "every number that a rule sees is rounded, whatever is declared" (
+  rows: Rows,
+  sorts: [Sort; 2],
+  sizes: [StepSize?; 3],
+  named: Positions,
+  seed: Int,
+) {
+  rule = Rule.custom(named.map(at => names[at]), sum_is_low(_, named.map(at => sizes[at])))
+  options = DrawOptions { seed, max_tries: 20, steps: steps_of(sizes) }
+  _ = lookalike.draw_up_to(model_of(rows, sorts), 20, [each(rule, :when(rule, rule))], options)
 }
