@@ -21,11 +21,13 @@ pub spec fn Model.step_at(self, position: Int, steps: [Step]) -> F64? {
   size_for(steps, column.name)
 }
 
-// Whether any number that the row has at this position is one that rounding to any step can give.
 pub spec fn Model.is_rounded(self, position: Int, row: [Value], steps: [Step]) -> Bool {
-  if @step_at(position, steps) is some(size) and row.get(position) is some(:number(number)) {
-    any unrounded: F64 { identical(decimals.round(unrounded, size), number) }
-  }
+  0 <= position < row.size and is_rounded_to(row[position], @step_at(position, steps))
+}
+
+pub spec fn Model.is_rounded_row(self, row: [Value], steps: [Step]) -> Bool {
+  tables.is_row_of(@source.columns, row)
+    and every position in 0..row.size { @is_rounded(position, row, steps) }
 }
 
 // Whether the column at this position is neither declared nor rounded, so that it's only given the

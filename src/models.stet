@@ -7,7 +7,7 @@ import ./decimals
 import ./declarations { Declaration, DeclarationError, Plan }
 import ./ranks { RankedColumn }
 import ./scales { Scale }
-import ./steps { Rounding, Step, rounded, size_for }
+import ./steps { Rounding, Step, is_rounded_to, rounded, size_for }
 import ./tables { Table, Value }
 import ./trees { LeafSize, Tree, TreeLimits }
 
@@ -345,6 +345,37 @@ fn Model.make_scale(self, position: Size) -> Scale? {
 
   if @plans[position] is not :undeclared { return none }
   Scale.of_column(@source, position, @ranked[position])
+}
+
+// Returns a source row with its numbers rounded as a draw would round them, so a gap is added to
+// its rounded base. Returns none if that leads to a number that isn't finite.
+internal fn Model.rounded_row(self, donor: Size, roundings: [Rounding]) -> List<Value>? {
+  proved require donor < @source.rows.size and roundings.size == @source.columns.size
+  claim if result is some(row) {
+    tables.is_row_of(@source.columns, row)
+      and every position, rounding in roundings { is_rounded_to(row[position], rounding.step) }
+  }
+
+  own = @source.rows[donor]
+  var row = copy own
+  for turn, position in @order {
+    invariant tables.is_row_of(@source.columns, row)
+    invariant every done in @order[..turn] { is_rounded_to(row[done], roundings[done].step) }
+
+    :number(number) = own[position] else continue
+    value = roundings[position].apply(
+      if @plans[position] is :gap(base) {
+        decimals.add_gap(row[base].as_number(), own[base].as_number(), number)
+      } else {
+        number
+      }
+    )
+
+    if not value.is_finite() { return none }
+    row[position] = :number(value)
+  }
+
+  row
 }
 
 // Gives a row the donor's value for this column, or else its gap, rounded to any step, and updates

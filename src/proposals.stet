@@ -1,5 +1,6 @@
 // Builds rows that are likely to pass the rules. drawing.stet decides which of them are returned.
 
+import parallel
 import random { Rng }
 import ./models { Model }
 import ./rules { Lookup, Rule }
@@ -20,6 +21,8 @@ pub type Proposer {
   due: List<List<Size>>,
   // There's one for each column.
   roundings: List<Rounding>,
+  // The source's rows as the rules have to see them. It's empty if there are no steps or no rules.
+  rounded_rows: List<List<Value>?>,
 }
   claim every rule in @rules { rule.suits(@model.source.columns) }
   claim @lookups.size == @rules.size
@@ -32,6 +35,11 @@ pub type Proposer {
   claim @roundings.size == @model.source.columns.size and every position, rounding in @roundings {
     identical(rounding.step, @model.step_at(position, @steps))
       and @model.can_round(position, rounding)
+  }
+
+  claim @steps.is_empty() or @rules.is_empty() or @rounded_rows.size == @model.source.rows.size
+  claim every own in @rounded_rows {
+    if own is some(row) { @model.is_rounded_row(row, @steps) }
   }
 
   // No rule is tested on a column that hasn't been drawn yet.
@@ -69,7 +77,10 @@ pub fn Proposer.new(model: Model, rules: [Rule], steps: [Step]) -> Proposer {
   }
 
   roundings = List.filled_by(columns.size, position => model.rounding(position, steps))
-  Proposer { model, rules, steps, lookups: rules.map(rule => Lookup.new(rule)), due, roundings }
+  rounded_count = if steps.is_empty() or rules.is_empty() { 0 } else { model.source.rows.size }
+  rounded_rows = parallel.filled_by(rounded_count, donor => model.rounded_row(donor, roundings))
+  lookups = rules.map(rule => Lookup.new(rule))
+  Proposer { model, rules, steps, lookups, due, roundings, rounded_rows }
 }
 
 // Whether a row passes the rule at this index. A draw has no other way to try a rule, so this is
@@ -144,20 +155,35 @@ pub fn Proposer.propose(self, edit rng: Rng) -> Proposal {
       // Giving up here blames the rule truly, though the row isn't finished.
       proof broken_early_is_broken(@model, @rules[broken], row, turn + 1, @steps)
 
-      // If the donor's own row breaks a rule too, the rules are selecting a part of the source.
-      // Then the whole row has to go, so that its earlier columns also come to look like that part.
-      is_selected_out = @broken_rule(position, source.rows[donor]) is not none
-      if is_selected_out or tried == donors_per_cell { return :stopped_by_rule(broken) }
+      if @is_selected_out(donor, position) or tried == donors_per_cell {
+        return :stopped_by_rule(broken)
+      }
     }
   }
 
   :row(row)
 }
 
+// If a rejected value's donor breaks a rule too, the rules are selecting a part of the source. Then
+// the whole row has to go, so that its earlier columns also come to look like that part.
+fn Proposer.is_selected_out(self, donor: Size, position: Size) -> Bool {
+  proved require donor < @model.source.rows.size and position < @due.size and @rules.size > 0
+
+  if @steps.is_empty() {
+    return @broken_rule(position, @model.source.rows[donor]) is not none
+  }
+
+  some(own) = @rounded_rows[donor] else return true
+  @broken_rule(position, own) is not none
+}
+
 // Returns the first rule that's due at this column, and that the row breaks.
 fn Proposer.broken_rule(self, position: Size, row: [Value]) -> Size? {
   proved require position < @due.size and tables.is_row_of(@model.source.columns, row)
-  proved require every index in @due[position] { is_rounded_for(@rules[index], @model, row, @steps) }
+  proved require every index in @due[position] {
+    is_rounded_for(@rules[index], @model, row, @steps)
+  }
+
   claim if result is some(index) {
     index < @rules.size
       and @due[position].has(index)

@@ -52,6 +52,13 @@ pub spec fn rounded(value: Value, step: F64?) -> Value {
   }
 }
 
+// Whether the value is one that the step, if there is one, can leave.
+pub spec fn is_rounded_to(value: Value, step: F64?) -> Bool {
+  if step is some(size) and value is :number(number) {
+    any unrounded: F64 { identical(decimals.round(unrounded, size), number) }
+  }
+}
+
 pub fn validate(steps: [Step], source: Table) fails StepError {
   claim never panics
   claim succeeds == are_acceptable(steps, source.columns)

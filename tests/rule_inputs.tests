@@ -86,3 +86,28 @@ test "every number that a rule sees is rounded, whatever is declared" (
   options = DrawOptions { seed, max_tries: 20, steps: steps_of(sizes) }
   _ = lookalike.draw_up_to(model_of(rows, sorts), 20, [each(rule, :when(rule, rule))], options)
 }
+
+fn is_short(span: [Value]) -> Bool { span[1].as_number() - span[0].as_number() <= 7.0 }
+
+test "a rule on a gap still selects a part of the source when the gap's base has a step" {
+  // Of the 110 spans that are short, 10 are in group 0. Every start goes from 55 to 60.
+  source = numbers(["group", "start", "end"], List.filled_by(200, i => {
+    [F64(i / 100), 55.0, if i < 90 { 65.0 } else { 60.0 }]
+  }))
+
+  model = in_own_order(source, [:gap("end", "start")])
+  options = DrawOptions { steps: [Step { column: "start", size: 60.0 }] }
+  drawn = lookalike.draw(model, 2000, [:custom(["start", "end"], is_short)], options).drawn
+  expect 140 <= drawn.numbers(0).count(group => group == 0.0) <= 220
+}
+
+fn is_one(values: [Value]) -> Bool {
+  if not values[0].as_number().is_finite() { panic("it isn't finite") }
+  values[1].as_number() == 1.0
+}
+
+test "a rule isn't given a donor whose number is too large to round" {
+  model = in_own_order(numbers(["a", "b"], [[1.7e308, 2.0], [0.0, 1.0]]), [])
+  steps = [Step { column: "a", size: 1e308 }]
+  expect different_rows(model, [:custom(["a", "b"], is_one)], steps: steps) == ["0,1"]
+}
