@@ -111,3 +111,15 @@ test "a rule isn't given a donor whose number is too large to round" {
   steps = [Step { column: "a", size: 1e308 }]
   expect different_rows(model, [:custom(["a", "b"], is_one)], steps: steps) == ["0,1"]
 }
+
+fn is_cheap(stay: [Value]) -> Bool {
+  if stay[0].as_number() == 0.0 { panic("it has no nights") }
+  stay[1].as_number() / stay[0].as_number() <= 100.0
+}
+
+test "a custom rule isn't given what an earlier rule has ruled out" {
+  source = numbers(["nights", "total"], [[0.0, 500.0], [1.0, 50.0], [2.0, 150.0]])
+  order: List<Text> = each(["nights", "total"], ["total", "nights"])
+  rules = [Rule.limit("nights", :above, 0.0), Rule.custom(["nights", "total"], is_cheap)]
+  expect different_rows(lookalike.learn(source, order), rules) == ["1,50", "2,150", "2,50"]
+}
