@@ -88,6 +88,12 @@ pub fn Proposer.new(model: Model, rules: [Rule], steps: [Step]) -> Proposer {
 pub fn Proposer.passes(self, index: Size, row: [Value]) -> Bool {
   proved require index < @rules.size and tables.is_row_of(@model.source.columns, row)
   proved require is_rounded_for(@rules[index], @model, row, @steps)
+  proved require every earlier in @rules[..index] {
+    if @rules[index].covers(earlier, @model.source.columns) {
+      earlier.is_met_by(@model.source.columns, row)
+    }
+  }
+
   claim result == @rules[index].is_met_by(@model.source.columns, row)
 
   @rules[index].accepts(@lookups[index], @model.source, row)

@@ -60,6 +60,13 @@ pub spec fn Rule.mentions(self, name: Str) -> Bool {
   }
 }
 
+// Whether it names every column that the other rule names.
+pub spec fn Rule.covers(self, other: Rule, columns: [Column]) -> Bool {
+  every column in columns {
+    if other.mentions(column.name) { @mentions(column.name) }
+  }
+}
+
 // This is why a rule can be tested as soon as its columns are drawn.
 pub proof fn other_columns_are_ignored(rule: Rule, columns: [Column], a: [Value], b: [Value]) {
   require a.size == columns.size and b.size == columns.size

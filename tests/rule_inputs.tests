@@ -123,3 +123,46 @@ test "a custom rule isn't given what an earlier rule has ruled out" {
   rules = [Rule.limit("nights", :above, 0.0), Rule.custom(["nights", "total"], is_cheap)]
   expect different_rows(lookalike.learn(source, order), rules) == ["1,50", "2,150", "2,50"]
 }
+
+// A rule that some columns' sum, which may be of none, isn't a certain number modulo 3.
+data Demand { named: Positions, banned: Position }
+type Demands = List<Demand> where it.size <= 4
+
+// The values are those of the `named` columns, which include all of this demand's.
+fn Demand.is_met(self, named: [Position], values: [Value]) -> Bool {
+  sum = @named.sum(position => values[named.find(position) else never].as_number())
+  sum.abs() % 3.0 != F64(@banned)
+}
+
+fn check_demand(values: [Value], own: Demand, earlier: [Demand]) -> Bool {
+  for other in earlier {
+    if other.named.all(at => own.named.has(at)) and not other.is_met(own.named, values) {
+      panic("{values} break an earlier rule")
+    }
+  }
+
+  own.is_met(own.named, values)
+}
+
+test "a custom rule may rely on each earlier one whose columns it names" (
+  rows: Rows,
+  sorts: [Sort; 2],
+  sizes: [StepSize?; 3],
+  demands: Demands,
+  is_nested: Bool,
+  seed: Int,
+) {
+  rules = List.filled_by(demands.size, at => {
+    own = demands[at]
+    rule = Rule.custom(
+      own.named.map(position => names[position]),
+      check_demand(_, own, copy demands[..at]),
+    )
+    if is_nested { Rule.when(:custom([], accepts_all), rule) } else { rule }
+  })
+
+  options = DrawOptions { seed, max_tries: 20, steps: steps_of(sizes) }
+  _ = lookalike.draw_up_to(model_of(rows, sorts), 20, rules, options)
+}
+
+fn accepts_all(_values: [Value]) -> Bool { true }
