@@ -14,6 +14,7 @@ None.
 8. A table, declarations, rules and steps that were accepted never cause a panic, unless my own function does, or my rules are nested deeply enough to fill the stack.
 9. If I rename categories one for one, in my source, rules and functions, a seed gives the same rows under the new names.
 10. In a column with a step, every number that a rule sees has been rounded to it.
+11. A custom rule is never given values that break an earlier rule on which it may rely, which is one whose every column it names.
 
 ## Other rules
 - A missing number is refused, whether it's a blank, a NaN or an infinity. A blank category is a category like any other.
@@ -29,6 +30,8 @@ None.
 - The same source, order, limits, rules and options give the same rows on any number of cores, and a longer draw starts with the rows of a shorter one.
 - A rule that names an unknown column, a column of the wrong kind or a limit of NaN is refused before anything is drawn. A rule may name a category that the source lacks.
 - A value that breaks a rule is drawn again from its leaf, from at most 20 donors in all, and then the row starts again. It starts again at once if the donor's own row breaks a rule on that column, so a rule that selects a part of the source by one column gives rows that look like that part. With a rule on several columns, that's only roughly so.
+- No rule is tried on a donor's own row that breaks an earlier rule whose every column it names. So a built-in rule and a custom one that mean the same give the same rows.
+- A rule that names no columns is tried at the first column in the order, and every later rule may rely on it.
 - With steps, a donor's own row is rounded as a drawn one would be, so its gap is added to its rounded base. If that leaves a number that isn't finite, it counts as breaking the rule.
 - A computed value that breaks a rule starts its row again at once, and so does any value that its column can't hold. The second is counted under its column, and never under a rule on that column.
 - Drawing stops at the first row that runs out of tries, even if others might have been luckier, and the shortfall's reasons count only that row's tries.

@@ -17,8 +17,12 @@ pub type Proposer {
   pub readonly steps: [Step],
   // There's one for each rule.
   lookups: List<Lookup>,
+  // For each rule, the positions of the columns that it names.
+  named: List<Set<Size>>,
   // For each column, the indexes of the rules that can first be tested once it's drawn.
   due: List<List<Size>>,
+  // The same, with the other rules that those may rely on.
+  consulted: List<List<Size>>,
   // There's one for each column.
   roundings: List<Rounding>,
   // The source's rows as the rules have to see them. It's empty if there are no steps or no rules.
@@ -70,17 +74,29 @@ pub fn Proposer.new(model: Model, rules: [Rule], steps: [Step]) -> Proposer {
   proved require every rule in rules { rule.suits(model.source.columns) }
 
   columns = model.source.columns
+  named =
+    rules.map(rule => Set.of(model.order.filter(position => rule.reads(columns[position].name))))
+
+  // A rule on no columns is due at once, since any later rule may rely on it.
   var due = List.filled(columns.size, List<Size>())
-  for index, rule in rules {
-    last = model.order.last_where(position => rule.reads(columns[position].name)) else continue
-    due[last].push(index)
+  for index, own in named {
+    due[model.order.last_where(position => own.has(position)) else model.order[0]].push(index)
   }
 
+  consulted = due.map(indexes => rules_within(named, indexes))
   roundings = List.filled_by(columns.size, position => model.rounding(position, steps))
   rounded_count = if steps.is_empty() or rules.is_empty() { 0 } else { model.source.rows.size }
   rounded_rows = parallel.filled_by(rounded_count, donor => model.rounded_row(donor, roundings))
   lookups = rules.map(rule => Lookup.new(rule))
-  Proposer { model, rules, steps, lookups, due, roundings, rounded_rows }
+  Proposer { model, rules, steps, lookups, named, due, consulted, roundings, rounded_rows }
+}
+
+// Returns the indexes of the rules that name no columns but those of these rules.
+fn rules_within(named: [Set<Size>], indexes: [Size]) -> List<Size> {
+  var positions = Set<Size>()
+  for index in indexes { positions.add_all(named[index]) }
+
+  List.filled_by(named.size, index => Size(index)).filter(index => positions.has_all(named[index]))
 }
 
 // Whether a row passes the rule at this index. A draw has no other way to try a rule, so this is
@@ -175,12 +191,26 @@ pub fn Proposer.propose(self, edit rng: Rng) -> Proposal {
 fn Proposer.is_selected_out(self, donor: Size, position: Size) -> Bool {
   proved require donor < @model.source.rows.size and position < @due.size and @rules.size > 0
 
-  if @steps.is_empty() {
-    return @broken_rule(position, @model.source.rows[donor]) is not none
-  }
+  if @steps.is_empty() { return @breaks_rule_on(position, @model.source.rows[donor]) }
 
   some(own) = @rounded_rows[donor] else return true
-  @broken_rule(position, own) is not none
+  @breaks_rule_on(position, own)
+}
+
+// Whether a donor's row breaks a rule that's due at this column. Unlike a drawn row, it may have
+// broken others already, so it's kept from any rule that may rely on one of those.
+fn Proposer.breaks_rule_on(self, position: Size, own: [Value]) -> Bool {
+  proved require position < @due.size and @model.is_rounded_row(own, @steps)
+
+  var broken = List<Size>()
+  for index in @consulted[position] {
+    if broken.any(earlier => @named[index].has_all(@named[earlier])) { continue }
+    if @passes(index, own) { continue }
+    if @named[index].has(position) { return true }
+    broken.push(index)
+  }
+
+  false
 }
 
 // Returns the first rule that's due at this column, and that the row breaks.

@@ -1,6 +1,6 @@
 // What a rule is given to judge.
 
-import lookalike { Declaration, DrawOptions, Model, Rule, Step, Value }
+import lookalike { Declaration, DrawOptions, Model, Rule, Step, TreeLimits, Value }
 import ./samples { different_rows, in_own_order, numbers, table_of }
 
 test "rules that accept the same rounded numbers give the same rows" {
@@ -166,3 +166,19 @@ test "a custom rule may rely on each earlier one whose columns it names" (
 }
 
 fn accepts_all(_values: [Value]) -> Bool { true }
+
+fn is_above(values: [Value]) -> Bool { values[0].as_number() > values[1].as_number() }
+
+test "a donor that an earlier rule has ruled out doesn't count against its group again" {
+  // Half of group 0 has no nights, so it's a third of the rows that pass. Each group is a leaf.
+  source = numbers(["group", "nights", "total"], List.filled_by(200, i => {
+    if i < 50 { [0.0, 0.0, 0.0] } else { [F64(i / 100), 2.0, 150.0] }
+  }))
+
+  model = lookalike.learn(source, ["group", "nights", "total"], TreeLimits { min_leaf: 100 })
+  has_nights = Rule.limit("nights", :above, 0.0)
+  drawn = lookalike.draw(model, 3000, [has_nights, :custom(["total", "nights"], is_above)]).drawn
+  expect 900 <= drawn.numbers(0).count(group => group == 0.0) <= 1100
+  expect drawn.rows
+    == lookalike.draw(model, 3000, [has_nights, :compare("total", :above, "nights")]).drawn.rows
+}
