@@ -8,6 +8,11 @@ const rounds = 6
 
 // Returns the groups' points, with the groups in that order. Each has the points of one category.
 fn line_up(groups: [[Point]], measure: Measure, values: [Size], class_count: Size) -> List<Point> {
+  proved require are_groups(groups) and are_indexed(groups, values)
+  proved require measure == :means or every class in values { class < class_count }
+  claim is_permutation(result, groups.flat_map(group => group)) and is_grouped(result)
+  claim never panics
+
   keys = match measure {
     :means =>
       groups.map(group => (Size(0), group.sum(point => F64(values[point.index])) / F64(group.size)))
@@ -15,18 +20,41 @@ fn line_up(groups: [[Point]], measure: Measure, values: [Size], class_count: Siz
   }
 
   var points = List<Point>()
-  points.reserve(groups.sum(group => group.size))
-  for at in keys.sorted_indexes((a, b) => a < b) { points.extend(groups[at]) }
+  order = keys.sorted_indexes((a, b) => a < b)
+  for done, at in order {
+    invariant identical(points, joined(groups, order[..done])) and is_grouped(points)
+    invariant every point in points {
+      any earlier in order[..done] { point.asked == groups[earlier][0].asked }
+    }
 
+    points.extend(groups[at])
+  }
+
+  proof joining_is_a_permutation(groups, order)
   points
 }
 
 // How many of a group's points have a class.
 data Cell { group: Size, class: Size, count: F64 }
 
+spec fn are_within(cells: [Cell], group_count: Int, class_count: Int) -> Bool {
+  every cell in cells { cell.group < group_count and cell.class < class_count }
+}
+
+// Whether no group is empty, and there's a value for each of their points.
+spec fn are_indexed(groups: [[Point]], values: [Size]) -> Bool {
+  every group in groups {
+    group.size > 0 and every point in group { point.index < values.size }
+  }
+}
+
 // Returns a key for each group, which sorts those with the same classes together. A mean can't do
 // that, since the classes on both sides of another have the same mean as it does.
 fn keys_by_classes(groups: [[Point]], classes: [Size], class_count: Size) -> List<(Size, F64)> {
+  proved require are_indexed(groups, classes) and every class in classes { class < class_count }
+  claim result.size == groups.size
+  claim never panics
+
   cells = cells_of(groups, classes, class_count)
   islands = islands_of(cells, groups.size, class_count)
   scores = scores_of(cells, groups.size, class_count)
@@ -35,6 +63,10 @@ fn keys_by_classes(groups: [[Point]], classes: [Size], class_count: Size) -> Lis
 
 // Leaves out the empty cells, and keeps each group's together.
 fn cells_of(groups: [[Point]], classes: [Size], class_count: Size) -> List<Cell> {
+  proved require are_indexed(groups, classes) and every class in classes { class < class_count }
+  claim are_within(result, groups.size, class_count)
+  claim never panics
+
   var cells = List<Cell>(), latest = List.filled(class_count, -1)
   for group, points in groups {
     start = cells.size
@@ -55,6 +87,11 @@ fn cells_of(groups: [[Point]], classes: [Size], class_count: Size) -> List<Cell>
 // Returns for each group the lowest class that it's linked to, by any chain of shared classes. This
 // finds an exact relationship however few rows each category has, which the scores may not.
 fn islands_of(cells: [Cell], group_count: Size, class_count: Size) -> List<Size> {
+  proved require are_within(cells, group_count, class_count)
+    and (class_count > 0 or group_count == 0)
+  claim result.size == group_count
+  claim never panics
+
   var links = List.filled_by(class_count, class => Size(class))
   var islands = List.filled(group_count, Size(0))
   for at, cell in cells {
@@ -92,6 +129,10 @@ fn follow(edit links: List<Size>, class: Size) -> Size {
 // round, a class takes the mean score of its points' groups, and a group that of its points'
 // classes.
 fn scores_of(cells: [Cell], group_count: Size, class_count: Size) -> List<F64> {
+  proved require are_within(cells, group_count, class_count)
+  claim result.size == group_count
+  claim never panics
+
   var group_sizes = List.filled(group_count, 0.0), class_sizes = List.filled(class_count, 0.0)
   for cell in cells {
     group_sizes[cell.group] += cell.count
@@ -121,6 +162,9 @@ fn scores_of(cells: [Cell], group_count: Size, class_count: Size) -> List<F64> {
 // Turns each total into a mean, less the mean of them all. Otherwise their differences would be
 // lost beside what they have in common.
 fn average(edit totals: List<F64>, sizes: [F64]) {
+  proved require totals.size == sizes.size
+  claim totals.size == sizes.size
+
   center = totals.sum() / sizes.sum()
   for at, size in sizes { totals[at] = totals[at] / size - center }
 }

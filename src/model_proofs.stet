@@ -114,6 +114,11 @@ internal proof fn ranks_are_kept(
   claim every earlier in model.order[..turn] { model.is_ranked(earlier, after, ranks_after) }
 }
 
+internal proof fn begun_row_is_rounded(model: Model, row: [Value], turns: Int, steps: [Step]) {
+  require model.can_begin(row, turns, steps)
+  claim every turn in 0..turns { model.is_rounded(model.order[turn], row, steps) }
+}
+
 // A row that's been begun, with its other columns filled in from the first donor of each leaf.
 internal spec fn Model.finished(self, row: [Value], turns: Int) -> [Value] {
   decreases max(@order.size - turns, 0)

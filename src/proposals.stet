@@ -5,7 +5,7 @@ import random { Rng }
 import ./models { Model }
 import ./rules { Lookup, Rule }
 import ./steps { Rounding, Step, rounded }
-import ./tables { Value }
+import ./tables { Column, Value }
 
 // How many donors a cell may try before its row is given up. Without these second chances, a row
 // with many rules would seldom get past all of them.
@@ -31,10 +31,12 @@ pub type Proposer {
   claim every rule in @rules { rule.suits(@model.source.columns) }
   claim @lookups.size == @rules.size
     and every index, lookup in @lookups { lookup.is_for(@rules[index]) }
-  claim @due.size == @model.source.columns.size
-  claim every indexes in @due {
-    every index in indexes { index < @rules.size }
-  }
+  claim @named.size == @rules.size
+    and every index, rule in @rules { are_named_by(@named[index], rule, @model.source.columns) }
+
+  claim @due.size == @model.source.columns.size and @consulted.size == @due.size
+  claim every indexes in @due { are_ascending_below(indexes, @rules.size) }
+  claim every indexes in @consulted { is_closed(indexes, @named) }
 
   claim @roundings.size == @model.source.columns.size and every position, rounding in @roundings {
     identical(rounding.step, @model.step_at(position, @steps))
@@ -46,18 +48,42 @@ pub type Proposer {
     if own is some(row) { @model.is_rounded_row(row, @steps) }
   }
 
-  // No rule is tested on a column that hasn't been drawn yet.
+  // Each rule is tested as soon as its columns have been drawn, and no sooner.
   claim every turn, position in @model.order {
-    position < @due.size and every index in @due[position] {
-      index < @rules.size and is_testable(@rules[index], @model, turn + 1)
+    position < @due.size
+      and every index, rule in @rules { @due[position].has(index) == is_due(rule, @model, turn) }
+  }
+
+spec fn are_named_by(positions: Set<Size>, rule: Rule, columns: [Column]) -> Bool {
+  every position: Size {
+    positions.has(position) == (position < columns.size and rule.mentions(columns[position].name))
+  }
+}
+
+spec fn are_ascending_below(indexes: [Size], limit: Int) -> Bool {
+  every j, later in indexes {
+    later < limit and every i in 0..j { indexes[i] < later }
+  }
+}
+
+// Whether these rules are in order, and come with every rule that one of them covers.
+spec fn is_closed(indexes: [Size], named: [Set<Size>]) -> Bool {
+  are_ascending_below(indexes, named.size) and every index in indexes {
+    every other, positions in named {
+      if named[index].has_all(positions) { indexes.has(other) }
     }
   }
+}
 
 // Whether the rule looks only at the first `turns` columns in the model's order.
 spec fn is_testable(rule: Rule, model: Model, turns: Int) -> Bool {
   every turn, position in model.order {
     turn < turns or not rule.mentions(model.source.columns[position].name)
   }
+}
+
+spec fn is_due(rule: Rule, model: Model, turn: Int) -> Bool {
+  is_testable(rule, model, turn + 1) and (turn == 0 or not is_testable(rule, model, turn))
 }
 
 // Whether each number that the rule looks at has been rounded to its column's step, if it has one.
@@ -77,11 +103,11 @@ pub fn Proposer.new(model: Model, rules: [Rule], steps: [Step]) -> Proposer {
   named =
     rules.map(rule => Set.of(model.order.filter(position => rule.reads(columns[position].name))))
 
-  // A rule on no columns is due at once, since any later rule may rely on it.
-  var due = List.filled(columns.size, List<Size>())
-  for index, own in named {
-    due[model.order.last_where(position => own.has(position)) else model.order[0]].push(index)
-  }
+  lasts = rules.map(rule => due_column(rule, model))
+  due = List.filled_by(
+    columns.size,
+    position => indexes_where(rules.size, index => lasts[index] == position),
+  )
 
   consulted = due.map(indexes => rules_within(named, indexes))
   roundings = List.filled_by(columns.size, position => model.rounding(position, steps))
@@ -91,12 +117,39 @@ pub fn Proposer.new(model: Model, rules: [Rule], steps: [Step]) -> Proposer {
   Proposer { model, rules, steps, lookups, named, due, consulted, roundings, rounded_rows }
 }
 
+// Returns the position of the rule's last column. A rule on no columns is due at the first, since
+// any later rule may rely on it.
+fn due_column(rule: Rule, model: Model) -> Size {
+  claim every turn, position in model.order { (result == position) == is_due(rule, model, turn) }
+
+  columns = model.source.columns
+  model.order[model.order.find_last_where(position => rule.reads(columns[position].name)) else 0]
+}
+
 // Returns the indexes of the rules that name no columns but those of these rules.
 fn rules_within(named: [Set<Size>], indexes: [Size]) -> List<Size> {
+  proved require every index in indexes { index < named.size }
+  claim is_closed(result, named)
+
   var positions = Set<Size>()
   for index in indexes { positions.add_all(named[index]) }
 
-  List.filled_by(named.size, index => Size(index)).filter(index => positions.has_all(named[index]))
+  indexes_where(named.size, index => positions.has_all(named[index]))
+}
+
+fn indexes_where(count: Size, is_wanted: pure fn(Size) -> Bool) -> List<Size> {
+  claim are_ascending_below(result, count)
+  claim every index in 0..count { result.has(index) == is_wanted(index) }
+
+  var indexes = List<Size>()
+  for index in 0..count {
+    invariant are_ascending_below(indexes, index)
+    invariant every done in 0..index { indexes.has(done) == is_wanted(done) }
+
+    if is_wanted(index) { indexes.push(index) }
+  }
+
+  indexes
 }
 
 // Whether a row passes the rule at this index. A draw has no other way to try a rule, so this is
@@ -139,6 +192,7 @@ pub fn Proposer.propose(self, edit rng: Rng) -> Proposal {
 
     // The trees are asked about the row's own values and gaps.
     invariant every earlier in @model.order[..turn] { @model.is_ranked(earlier, row, row_ranks) }
+    invariant meets_testable(@rules, @model, row, turn)
 
     // A computed value would be the same each time, so it gets no second chance.
     if @model.is_computed(position) {
@@ -150,7 +204,9 @@ pub fn Proposer.propose(self, edit rng: Rng) -> Proposal {
 
       proof models.value_extends_row(@model, turn, before, row[position], row, @steps)
       proof models.ranks_are_kept(@model, turn, before, ranks_before, row, row_ranks)
-      broken = @broken_rule(position, row) else continue
+      proof rules_stay_met(@rules, @model, turn, before, row)
+      proof models.begun_row_is_rounded(@model, row, turn + 1, @steps)
+      broken = @broken_rule(turn, row) else continue
       proof broken_early_is_broken(@model, @rules[broken], row, turn + 1, @steps)
       return :stopped_by_rule(broken)
     }
@@ -160,6 +216,7 @@ pub fn Proposer.propose(self, edit rng: Rng) -> Proposal {
     for tried in 1..=donors_per_cell {
       invariant donors == @model.matching_leaf(position, row)
       invariant @model.can_begin(row, turn, @steps) and row_ranks.size == 2 * row.size
+      invariant meets_testable(@rules, @model, row, turn)
 
       donor = rng.choice(donors) else panic("no leaf is empty")
       spec before = row
@@ -172,7 +229,9 @@ pub fn Proposer.propose(self, edit rng: Rng) -> Proposal {
 
       proof models.value_extends_row(@model, turn, before, row[position], row, @steps)
       proof models.ranks_are_kept(@model, turn, before, ranks_before, row, row_ranks)
-      broken = @broken_rule(position, row) else break
+      proof rules_stay_met(@rules, @model, turn, before, row)
+      proof models.begun_row_is_rounded(@model, row, turn + 1, @steps)
+      broken = @broken_rule(turn, row) else break
 
       // Giving up here blames the rule truly, though the row isn't finished.
       proof broken_early_is_broken(@model, @rules[broken], row, turn + 1, @steps)
@@ -203,8 +262,21 @@ fn Proposer.breaks_rule_on(self, position: Size, own: [Value]) -> Bool {
   proved require position < @due.size and @model.is_rounded_row(own, @steps)
 
   var broken = List<Size>()
-  for index in @consulted[position] {
+  for at, index in @consulted[position] {
+    invariant every earlier in broken { earlier < @rules.size }
+    invariant every done in @consulted[position][..at] {
+      @rules[done].is_met_by(@model.source.columns, own)
+        or any earlier in broken { @named[done].has_all(@named[earlier]) }
+    }
+
     if broken.any(earlier => @named[index].has_all(@named[earlier])) { continue }
+
+    prove every earlier in 0..index {
+      if @rules[index].covers(@rules[earlier], @model.source.columns) {
+        @named[index].has_all(@named[earlier]) and @consulted[position][..at].has(earlier)
+      }
+    }
+
     if @passes(index, own) { continue }
     if @named[index].has(position) { return true }
     broken.push(index)
@@ -213,20 +285,54 @@ fn Proposer.breaks_rule_on(self, position: Size, own: [Value]) -> Bool {
   false
 }
 
-// Returns the first rule that's due at this column, and that the row breaks.
-fn Proposer.broken_rule(self, position: Size, row: [Value]) -> Size? {
-  proved require position < @due.size and tables.is_row_of(@model.source.columns, row)
-  proved require every index in @due[position] {
-    is_rounded_for(@rules[index], @model, row, @steps)
-  }
-
+// Returns the first rule that's due at this turn's column, and that the row breaks.
+fn Proposer.broken_rule(self, turn: Size, row: [Value]) -> Size? {
+  spec columns = @model.source.columns
+  proved require turn < @model.order.size and tables.is_row_of(columns, row)
+  proved require every done in 0..=turn { @model.is_rounded(@model.order[done], row, @steps) }
+  proved require meets_testable(@rules, @model, row, turn)
   claim if result is some(index) {
     index < @rules.size
-      and @due[position].has(index)
-      and not @rules[index].is_met_by(@model.source.columns, row)
+      and is_testable(@rules[index], @model, turn + 1)
+      and not @rules[index].is_met_by(columns, row)
+  } else {
+    meets_testable(@rules, @model, row, turn + 1)
   }
 
-  @due[position].first_where(index => not @passes(index, row))
+  due = @due[@model.order[turn]]
+  for at, index in due {
+    invariant every done in due[..at] { @rules[done].is_met_by(columns, row) }
+
+    if not @passes(index, row) { return index }
+  }
+
+  none
+}
+
+// Whether the row passes each rule that was due in the first `turns` columns.
+spec fn meets_testable(rules: [Rule], model: Model, row: [Value], turns: Int) -> Bool {
+  turns == 0 or every rule in rules {
+    if is_testable(rule, model, turns) { rule.is_met_by(model.source.columns, row) }
+  }
+}
+
+proof fn rules_stay_met(all: [Rule], model: Model, turn: Size, before: [Value], after: [Value]) {
+  require turn < model.order.size and before.size == model.source.columns.size
+  require after.size == before.size
+  require identical(after, before.with_item_at(model.order[turn], after[model.order[turn]]))
+  require meets_testable(all, model, before, turn)
+  claim meets_testable(all, model, after, turn)
+
+  spec columns = model.source.columns
+  prove every rule in all {
+    if is_testable(rule, model, turn) {
+      rule.is_met_by(columns, before) == rule.is_met_by(columns, after)
+    }
+  } by {
+    if is_testable(rule, model, turn) {
+      rules.other_columns_are_ignored(rule, columns, before, after)
+    }
+  }
 }
 
 // Whether the model can give a row that breaks the rule. A declared column or a step may keep a

@@ -39,11 +39,18 @@ pub fn Scorer.gains_by_classes(self, classes: [Size], class_count: Size) -> List
   claim never panics
 
   var before = List.filled(class_count, Size(0)), after = List.filled(class_count, Size(0))
-  for class in classes { after[class] += 1 }
+  for at, class in classes {
+    invariant every other, count in after { count == classes[..at].count(own => own == other) }
+
+    after[class] += 1
+  }
 
   size = classes.size
   var gains = List.filled(size, 0.0), sum = @n_log_n[size]
   for at, class in classes {
+    invariant every other, count in after { count == classes[at..].count(own => own == other) }
+    invariant every count in before { count <= at }
+
     gains[at] = sum - @n_log_n[at] - @n_log_n[size - at]
     (left, right) = (before[class], after[class])
     sum += (@n_log_n[left + 1] - @n_log_n[left]) - (@n_log_n[right] - @n_log_n[right - 1])

@@ -1,8 +1,8 @@
 // Finds the question about an earlier column that best divides some of the source's rows.
 
-part category_orders
+part category_orders, split_proofs
 
-import ./classes { Classes }
+import ./classes
 import ./purity { Scorer }
 import ./ranks { RankedColumn }
 
@@ -34,7 +34,7 @@ data Point { index: Size, asked: Size }
 // Whether there's a point for each row, with equal ranks together and numbers in order.
 spec fn is_lined_up(points: [Point], asked: RankedColumn, rows: [Size]) -> Bool {
   are_points_of(points, asked.ranks, rows) and match asked.kind {
-    :number => points.sorted((a, b) => a.asked < b.asked)
+    :number => is_ascending(points)
     :category => is_grouped(points)
   }
 }
@@ -48,6 +48,8 @@ spec fn are_points_of(points: [Point], ranks: [Size], rows: [Size]) -> Bool {
 }
 
 spec fn row_of(point: Point, rows: [Size]) -> Size { rows.get(point.index) else 0 }
+
+spec fn is_ascending(points: [Point]) -> Bool { points.sorted((a, b) => a.asked < b.asked) }
 
 spec fn is_grouped(points: [Point]) -> Bool {
   every last in 0..points.size {
@@ -100,12 +102,15 @@ pub fn best_split(
     asked = columns[column]
     sorted = sorted_points(asked, rows)
     groups = if asked.kind == :category { sorted.chunks_by(point => point.asked) } else { [] }
+    proof runs_are_groups(sorted)
     for measure in measures {
       invariant if best is some(split) { is_sound(split, columns, earlier, rows, min_leaf) }
 
       values = if measure == :means { targets[..] } else { classed.of_rows[..] }
       lined_up = line_up(groups, measure, values, classed.count)
       points = if asked.kind == :category { lined_up[..] } else { sorted[..] }
+      proof permutation_map(points, sorted, point => row_of(point, rows))
+      prove is_lined_up(points, asked, rows) and points.size == rows.size
       in_order = points.map(point => values[point.index])
       gains = match measure {
         :means => purity.gains_by_means(in_order)
@@ -122,10 +127,7 @@ pub fn best_split(
 
       if merit <= best_merit { continue }
       best_merit = merit
-      best = match asked.kind {
-        :number => split_numbers(column, points, at, rows)
-        :category => split_categories(column, points, at, rows)
-      }
+      best = split_at(columns, column, points, at, rows)
     }
   }
 
@@ -133,8 +135,15 @@ pub fn best_split(
 }
 
 fn sorted_points(asked: RankedColumn, rows: [Size]) -> List<Point> {
+  proved require every row in rows { row < asked.ranks.size }
+  claim are_points_of(result, asked.ranks, rows) and is_ascending(result)
+  claim never panics
+
   var points = List.filled_by(rows.size, index => Point { index, asked: asked.ranks[rows[index]] })
+  spec unsorted = points
   points.sort_by_int(point => point.asked)
+  prove identical(unsorted.map(point => row_of(point, rows)), rows)
+  proof permutation_map(points, unsorted, point => row_of(point, rows))
   points
 }
 
@@ -176,32 +185,39 @@ fn best_cut(points: [Point], gains: [F64], min_leaf: Size) -> Size? {
   best
 }
 
-// A drawn row may have a number that's between the two sides, and then goes to the nearer one.
-fn split_numbers(column: Size, points: [Point], at: Size, rows: [Size]) -> Split {
-  proved require 0 < at < points.size
+fn split_at(
+  columns: [RankedColumn],
+  column: Size,
+  points: [Point],
+  at: Size,
+  rows: [Size],
+) -> Split {
+  proved require column < columns.size and is_lined_up(points, columns[column], rows)
+  proved require 0 < at < points.size and points[at - 1].asked != points[at].asked
+  claim result.column == column and result.follows_answers(columns[column].ranks)
+  claim min(result.yes.size, result.no.size) == min(at, points.size - at)
+  claim is_permutation(result.yes + result.no, rows)
+  claim never panics
 
-  limit = (points[at - 1].asked + points[at].asked) / 2
-  Split {
-    column,
-    question: :at_most(limit),
-    yes: rows_of(points[..at], rows),
-    no: rows_of(points[at..], rows),
+  (before, after) = (rows_of(points[..at], rows), rows_of(points[at..], rows))
+  prove identical(before + after, points.map(point => row_of(point, rows)))
+  match columns[column].kind {
+    // A drawn row may have a number that's between the two sides, and then goes to the nearer one.
+    :number => {
+      limit = (points[at - 1].asked + points[at].asked) / 2
+      Split { column, question: :at_most(limit), yes: before, no: after }
+    }
+
+    // A drawn row may have a category that's on neither side. The question names those of the
+    // smaller side, so that such a row goes with the majority.
+    :category => if at <= points.size / 2 {
+      Split { column, question: among(points[..at]), yes: before, no: after }
+    } else {
+      Split { column, question: among(points[at..]), yes: after, no: before }
+    }
   }
 }
 
-// A drawn row may have a category that's on neither side. The question names those of the smaller
-// side, so that such a row goes with the majority.
-fn split_categories(column: Size, points: [Point], at: Size, rows: [Size]) -> Split {
-  proved require at < points.size
-
-  (fewer, more) = if at <= points.size / 2 {
-    (points[..at], points[at..])
-  } else {
-    (points[at..], points[..at])
-  }
-
-  categories = Set.of(fewer.map(point => point.asked))
-  Split { column, question: :among(categories), yes: rows_of(fewer, rows), no: rows_of(more, rows) }
-}
+fn among(points: [Point]) -> Question { :among(Set.of(points.map(point => point.asked))) }
 
 fn rows_of(points: [Point], rows: [Size]) -> List<Size> { points.map(point => rows[point.index]) }
