@@ -19,8 +19,16 @@ fn line_up(groups: [[Point]], measure: Measure, values: [Size], class_count: Siz
     :classes => keys_by_classes(groups, values, class_count)
   }
 
+  var keyed = List.filled_by(groups.size, at => (keys[at], at))
+  spec unsorted = keyed
+  keyed.sort()
+  order = keyed.map(pair => pair.1)
+  prove identical(unsorted.map(pair => pair.1), range_list(0, groups.size))
+  proof permutation_map(keyed, unsorted, pair => pair.1)
+  proof joining_is_a_permutation(groups, order)
+  proof permutation_distinct(order, range_list(0, groups.size), at => at)
+
   var points = List<Point>()
-  order = keys.sorted_indexes((a, b) => a < b)
   for done, at in order {
     invariant identical(points, joined(groups, order[..done])) and is_grouped(points)
     invariant every point in points {
@@ -30,7 +38,6 @@ fn line_up(groups: [[Point]], measure: Measure, values: [Size], class_count: Siz
     points.extend(groups[at])
   }
 
-  proof joining_is_a_permutation(groups, order)
   points
 }
 

@@ -293,8 +293,8 @@ fn objection_to(
 ) -> Objection? {
   spec source = proposer.model.source
   spec rules = proposer.rules
-  proved require tables.is_row_of(source.columns, row) and is_the_ban(banned, source, options)
-  proved require proposer.model.can_give_with(row, proposer.steps)
+  proved require is_the_ban(banned, source, options)
+  proved require proposer.model.is_rounded_row(row, proposer.steps)
   claim (result is none) == is_acceptable(row, source, rules, options)
   claim if result is some(objection) { objection.is_true_of(row, source, rules, options) }
 
