@@ -143,9 +143,6 @@ fn indexes_where(count: Size, is_wanted: pure fn(Size) -> Bool) -> List<Size> {
 
   var indexes = List<Size>()
   for index in 0..count {
-    invariant are_ascending_below(indexes, index)
-    invariant every done in 0..index { indexes.has(done) == is_wanted(done) }
-
     if is_wanted(index) { indexes.push(index) }
   }
 
@@ -192,6 +189,8 @@ pub fn Proposer.propose(self, edit rng: Rng) -> Proposal {
 
     // The trees are asked about the row's own values and gaps.
     invariant every earlier in @model.order[..turn] { @model.is_ranked(earlier, row, row_ranks) }
+
+    // The rules that were due earlier still hold, so those that are due now may rely on them.
     invariant meets_testable(@rules, @model, row, turn)
 
     // A computed value would be the same each time, so it gets no second chance.
@@ -207,7 +206,6 @@ pub fn Proposer.propose(self, edit rng: Rng) -> Proposal {
       proof rules_stay_met(@rules, @model, turn, before, row)
       proof models.begun_row_is_rounded(@model, row, turn + 1, @steps)
       broken = @broken_rule(turn, row) else continue
-      proof broken_early_is_broken(@model, @rules[broken], row, turn + 1, @steps)
       return :stopped_by_rule(broken)
     }
 
@@ -229,6 +227,8 @@ pub fn Proposer.propose(self, edit rng: Rng) -> Proposal {
 
       proof models.value_extends_row(@model, turn, before, row[position], row, @steps)
       proof models.ranks_are_kept(@model, turn, before, ranks_before, row, row_ranks)
+
+      // These two are what a rule may take for granted.
       proof rules_stay_met(@rules, @model, turn, before, row)
       proof models.begun_row_is_rounded(@model, row, turn + 1, @steps)
       broken = @broken_rule(turn, row) else break

@@ -60,7 +60,6 @@ fn first_rows(categories: [Str]) -> List<Size> {
   for row, category in categories {
     invariant ranks.size == row
     invariant every name: Text { firsts.get(name) == categories[..row].find(name) }
-    invariant every done, first in ranks { categories.find(categories[done]) == first }
 
     ranks.push(firsts.get_or_insert(category, row))
   }

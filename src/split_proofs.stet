@@ -34,6 +34,8 @@ proof fn joining_is_a_permutation(groups: [[Point]], order: [Int]) {
   claim is_permutation(joined(groups, order), groups.flat_map(group => group))
 
   flat_map_same(range_list(0, groups.size), at => groups.get(at) else [], groups, group => group)
+
+  // A point's count is a sum over the groups, which their order doesn't change.
   prove every point: Point {
     joined(groups, order).count_of(point)
       == joined(groups, range_list(0, groups.size)).count_of(point)

@@ -101,6 +101,8 @@ pub fn best_split(
 
     asked = columns[column]
     sorted = sorted_points(asked, rows)
+
+    // Numbers are already in the order to cut them in, so only categories are grouped.
     groups = if asked.kind == :category { sorted.chunks_by(point => point.asked) } else { [] }
     proof runs_are_groups(sorted)
     for measure in measures {
@@ -142,6 +144,8 @@ fn sorted_points(asked: RankedColumn, rows: [Size]) -> List<Point> {
   var points = List.filled_by(rows.size, index => Point { index, asked: asked.ranks[rows[index]] })
   spec unsorted = points
   points.sort_by_int(point => point.asked)
+
+  // There was a point for each row, and sorting only moves them.
   prove identical(unsorted.map(point => row_of(point, rows)), rows)
   proof permutation_map(points, unsorted, point => row_of(point, rows))
   points
