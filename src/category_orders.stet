@@ -21,7 +21,10 @@ fn line_up(groups: [[Point]], measure: Measure, values: [Size], class_count: Siz
 
   var keyed = List.filled_by(groups.size, at => (keys[at], at))
   spec unsorted = keyed
-  keyed.sort()
+
+  // The sorts are stable, and two by numbers are much faster than one by a pair.
+  keyed.sort_by(pair => pair.0.1)
+  keyed.sort_by_int(pair => pair.0.0)
   order = keyed.map(pair => pair.1)
   prove identical(unsorted.map(pair => pair.1), range_list(0, groups.size))
   proof permutation_map(keyed, unsorted, pair => pair.1)

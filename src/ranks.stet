@@ -75,7 +75,7 @@ fn middle_ranks<T: Ordered + Copy>(values: [T]) -> List<Size> {
     every j, b in values { (result[i] < result[j]) == (a < b) }
   }
 
-  sorted_rows = values.sorted_indexes((a, b) => a < b)
+  sorted_rows = rows_by_value(values)
   var ranks = List.filled(values.size, Size(0)), lower = 0
   while lower < values.size {
     invariant every i in 0..lower { ranks[sorted_rows[i]] < lower }
@@ -110,4 +110,23 @@ fn middle_ranks<T: Ordered + Copy>(values: [T]) -> List<Size> {
   }
 
   ranks
+}
+
+// This is `sorted_indexes`, but much faster on a long list of numbers.
+fn rows_by_value<T: Ordered + Copy>(values: [T]) -> List<Int> {
+  proved require every value in values { value == value }
+  claim result.size == values.size and every row in result { 0 <= row < values.size }
+  claim result.all_distinct(row => row) and every row in 0..values.size { result.has(row) }
+  claim every i, later in result {
+    every j in 0..i { not values[later] < values[result[j]] }
+  }
+
+  var pairs = List.filled_by(values.size, row => (copy values[row], row))
+  spec unsorted = pairs
+  pairs.sort_by(pair => pair.0)
+  rows = pairs.map(pair => pair.1)
+  prove identical(unsorted.map(pair => pair.1), range_list(0, values.size))
+  proof permutation_map(pairs, unsorted, pair => pair.1)
+  proof permutation_distinct(rows, range_list(0, values.size), row => row)
+  rows
 }
