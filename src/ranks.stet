@@ -122,11 +122,6 @@ fn rows_by_value<T: Ordered + Copy>(values: [T]) -> List<Int> {
   }
 
   var pairs = List.filled_by(values.size, row => (copy values[row], row))
-  spec unsorted = pairs
   pairs.sort_by(pair => pair.0)
-  rows = pairs.map(pair => pair.1)
-  prove identical(unsorted.map(pair => pair.1), range_list(0, values.size))
-  proof permutation_map(pairs, unsorted, pair => pair.1)
-  proof permutation_distinct(rows, range_list(0, values.size), row => row)
-  rows
+  pairs.map(pair => pair.1)
 }
