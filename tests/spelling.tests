@@ -1,6 +1,5 @@
 // How categories are spelled makes no difference to what's learned.
 
-import arrays
 import lookalike { Declaration, DrawOptions, Rule, Table, TreeLimits, Value }
 import random
 import ./samples { redrawn, table_of }
@@ -97,7 +96,11 @@ fn is_not(values: [Value], name: Str) -> Bool { values[0].as_category() != name 
 
 // Draws from a source whose categories have these names, and returns the rows with each category
 // as its code.
-fn codes_drawn(rows: [[Code; 5]], take names: List<Text>, options: DrawOptions) -> List<List<F64>> {
+fn codes_drawn(
+  rows: [List<Code>],
+  take names: List<Text>,
+  options: DrawOptions,
+) -> List<List<F64>> {
   columns: List<Text> = ["a", "b", "c", "d", "e"]
   source = table_of(columns, rows.map(row => List.filled_by(5, at => {
     if at == 2 { Value.number(F64(row[at])) } else { Value.category(names[row[at]]) }
@@ -122,7 +125,7 @@ fn codes_drawn(rows: [[Code; 5]], take names: List<Text>, options: DrawOptions) 
 test "a seed gives the same rows under any other names" (seed: Int, ban_copies: Bool) {
   set_time_limit(120s)
   var rng = random.new(seed)
-  rows = List.filled_by(1 + rng.below(60), _ => arrays.map([0; 5], _ => Code(rng.below(6))))
+  rows = List.filled_by(1 + rng.below(60), _ => List.filled_by(5, _ => Code(rng.below(6))))
   var others: List<Text> = ["", "Z", "a", "b ", "10", "é"]
   rng.shuffle(edit others)
 
