@@ -3,6 +3,9 @@
 # and with less taken for granted. This checks that it can, with no custom rule, and with the one in
 # README.md, which would panic on the wrong columns. Then it does the same with declared columns
 # and steps.
+#
+# It takes about two minutes with nothing cached, so the gate leaves it out. Run it from the top of
+# the project after any change to a claim or a proof.
 set -eu
 
 package=$PWD
