@@ -18,34 +18,17 @@ None.
 
 ## Other rules
 - A missing number is refused, whether it's a blank, a NaN or an infinity. A blank category is a category like any other.
-- No noise is added to a number, so a small table has only so many rows that aren't copies.
-- Source rows that break the rules are accepted and learned from. The rules bind only the rows that are returned.
-- A conditional rule may skew shares. If many source rows break a `:when` rule, rows that meet its condition can be drawn more often than they occur among the source rows that pass.
-- Every draw is compared with the whole source, and a caller can't skip that.
-- The order names every column exactly once. Drawn rows keep the source's layout, whatever the order.
-- A source with no rows is refused. One with fewer rows than the minimum is accepted, and each tree is then a single leaf.
-- Drawn rows may repeat each other, even when copies of the source are banned.
 - Categories and column names are compared exactly, with their case and spaces. 0 equals -0.
-- Reordering the source's rows may change a seed's rows, though relationships are still kept.
-- The same source, order, limits, rules and options give the same rows on any number of cores, and a longer draw starts with the rows of a shorter one.
-- A rule that names an unknown column, a column of the wrong kind or a limit of NaN is refused before anything is drawn. A rule may name a category that the source lacks.
-- A value that breaks a rule is drawn again from its leaf, from at most 20 donors in all, and then the row starts again. It starts again at once if the donor's own row breaks a rule on that column, so a rule that selects a part of the source by one column gives rows that look like that part. With a rule on several columns, that's only roughly so.
-- No rule is tried on a donor's own row that breaks an earlier rule whose every column it names. So a built-in rule and a custom one that mean the same give the same rows.
-- A rule that names no columns is tried at the first column in the order, and every later rule may rely on it.
-- With steps, a donor's own row is rounded as a drawn one would be, so its gap is added to its rounded base. If that leaves a number that isn't finite, it counts as breaking the rule.
-- A computed value that breaks a rule starts its row again at once, and so does any value that its column can't hold. The second is counted under its column, and never under a rule on that column.
-- Drawing stops at the first row that runs out of tries, even if others might have been luckier, and the shortfall's reasons count only that row's tries.
-- Later columns and the comparison see a drawn row's own gap, which is its value minus its base. A try is rejected if rounding makes that infinite.
+- Source rows that break the rules are accepted and learned from. Reordering the source's rows may change a seed's rows.
+- Drawn rows keep the source's layout, whatever the order. They may repeat each other, even when copies of the source are banned.
+- A rule that names an unknown column, a column of the wrong kind or a limit of NaN is refused before anything is drawn. A rule may name a category that the source lacks. One that names no columns is tried at the first column in the order.
+- A value that breaks a rule is drawn again from its leaf, from at most 20 donors in all, and then the row starts again. It starts again at once if the value is computed or bad, or if the donor's own row breaks a rule on that column. So a rule on one column gives rows that look like the part of the source that it selects. With several columns that's only roughly so, and a `:when` rule that many source rows break can favor the rows that meet its condition.
+- A donor's own row is rounded as a drawn one would be, and counts as breaking the rule if that leaves a number that isn't finite. A donor that an earlier rule has ruled out doesn't end a try under a later rule that covers it, whether that's built in or custom.
+- A bad value is counted under its column, and never under a rule on that column.
+- A step rounds a gap column's value, and not its gap. Later columns and the comparison see the row's own gap, which is its value minus its base, and the value is bad if that's infinite.
 - If a drawn base equals its donor's, the drawn value is exactly the donor's, however many digits it has, unless its column has a step. So a float's limits don't get that row past the ban on copies.
-- A drawn number or gap that the source lacks is treated as the nearest one that it has, both by later trees and by the bands of a pair's distance.
-- A gap isn't compared in pairs, which are only of the source's own columns.
-- A number is rounded to its step as soon as it's drawn. Rules, the ban on copies, later trees, gaps and computed columns all see the rounded number.
-- A step rounds a gap column's value, and not its gap.
-- The ban compares rounded rows with the source as it is, so a source row that a step has changed isn't a copy.
-- If the nearest multiple is too large for a float, the try is rejected as a bad value, even in a column that isn't declared.
-- Two steps for one column are refused even if they're equal. If both a rule and a step are wrong, the error is the rule's.
 - A computed column may have no inputs, or name one twice. Its function is only called while drawing, and may be called for tries that are then rejected.
-- If no rows were drawn, there's no comparison.
+- If no rows were drawn, there's no comparison. Its pairs are of the source's own columns, and never of gaps. There, a number that the source lacks is in the band of the nearest that it has.
 - A CSV header that repeats a name is refused, even if that column isn't read.
 - In CSV, spaces around a number are ignored, and a whole number that would be written back with other digits is refused, even if it ends in `.0`. One with a fraction or an exponent is rounded to the nearest 64-bit float.
 - In a CSV file of one column, every blank line after the header is a blank cell, even at the end. Other blank lines are skipped.
