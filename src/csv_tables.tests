@@ -9,6 +9,11 @@ test "only the named columns are read, in the order that they're named" {
 expect parse("town\nHull\n", [age]) fails CsvError.missing_column("age")
 expect parse("age,town\n1\n", [age]) fails csv.ParseError { line: 2, .. }
 
+test "a header that repeats a name is refused, even if that column isn't read" {
+  expect parse("age,x,x\n1,2,3\n", [age]) fails csv.ParseError(error)
+    and "{error}" == "two columns have the same name, on line 1"
+}
+
 test "a cell that isn't a finite number is refused, with its line" {
   cell = each("", "old", "NaN", "inf", "1e999")
   expect parse("age,town\n1,Hull\n{cell},York\n", [age]) fails CsvError.not_a_number(3, "age")

@@ -1,5 +1,5 @@
 import lookalike { Column, DrawOptions, Rule, Table, TreeLimits, Value }
-import ./samples { numbers, stays_model }
+import ./samples { different_rows, in_own_order, numbers, stays_model, table_of }
 
 const no_copies = DrawOptions { ban_copies: true }
 
@@ -37,6 +37,20 @@ test "a shortfall counts each try under its first objection" {
   expect (shortfall.objections[:broke_rule(0)] - 1250).abs() < 200
   expect (shortfall.objections[:broke_rule(1)] - 3750).abs() < 200
   expect (shortfall.objections[:copied_source] - 5000).abs() < 200
+}
+
+test "if the source has every sensible row, the ban leaves nonsense and no shortfall" {
+  var rows = List<List<Value>>()
+  for (count, city, country) in [
+    (100, "Paris", "France"),
+    (100, "Rome", "Italy"),
+    (3, "Oslo", "Norway"),
+  ] {
+    rows.grow_by(count, [:category(city), :category(country)])
+  }
+
+  model = in_own_order(table_of(["city", "country"], rows), [])
+  expect different_rows(model, ban_copies: true) == ["Oslo,Italy", "Rome,Norway"]
 }
 
 type Small = Int where 0 <= it <= 4

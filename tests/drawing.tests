@@ -1,5 +1,5 @@
 import lookalike { DrawOptions, Objection, Rule, RuleError, Shortfall, TreeLimits, Value }
-import ./samples { end, numbers, room, start, stays_model }
+import ./samples { different_rows, end, in_own_order, numbers, room, start, stays_model, table_of }
 
 fn ends_after_start(row: [Value]) -> Bool { row[end].as_number() > row[start].as_number() }
 fn refuses_all(_values: [Value]) -> Bool { false }
@@ -84,4 +84,15 @@ test "rows don't repeat from one full batch to the next" {
   source = numbers(names, List.filled_by(1000, at => List.filled(4, F64(at))))
   drawn = lookalike.draw(lookalike.learn(source, names, TreeLimits { max_depth: 0 }), 13_000).drawn
   expect Set.of(drawn.rows.map(row => "{row}")).size == 13_000
+}
+
+test "a rule may name a category that the source lacks" {
+  model = in_own_order(table_of(["room"], [[:category("single")], [:category("double")]]), [])
+  expect different_rows(model, [:one_of("room", ["single", "attic"])]) == ["single"]
+
+  rules = [Rule.one_of("room", ["attic"])]
+  expect lookalike.draw_up_to(model, 3, rules, DrawOptions { max_tries: 7 }).shortfall
+      is some(shortfall)
+    and "{shortfall}"
+      == "3 of 3 rows are missing, because max_tries ran out: 7 broke the rule at index 0"
 }

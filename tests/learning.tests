@@ -97,3 +97,19 @@ test "two chains are kept apart when each shop and product has only a few rows" 
 
   expect redrawn(source, 2000).count(row => row[1].as_category()[0] != row[2].as_category()[0]) <= 2
 }
+
+fn weekday_on(date: F64) -> Value { :category("w{date % 7.0}") }
+
+fn wrong_weekdays(limits: TreeLimits) -> Int {
+  source = table_of(["date", "weekday"], List.filled_by(3650, at => {
+    [:number(F64(at / 10)), weekday_on(F64(at / 10))]
+  }))
+
+  drawn = lookalike.draw(lookalike.learn(source, ["date", "weekday"], limits), 1000).drawn
+  drawn.rows.count(row => row[1] != weekday_on(row[0].as_number()))
+}
+
+test "a year's weekdays need a deep tree" {
+  expect wrong_weekdays(TreeLimits { max_depth: 200 }) == 0
+  expect wrong_weekdays(TreeLimits {}) > 500
+}

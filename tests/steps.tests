@@ -1,4 +1,6 @@
-import lookalike { Column, Declaration, DrawOptions, Model, Rule, Step, StepError, Table, Value }
+import lookalike {
+  Column, Declaration, DrawOptions, Model, Rule, RuleError, Step, StepError, Table, Value,
+}
 import ./samples { different_rows, in_own_order, numbers, stays_model }
 
 fn step(column: Str, size: F64) -> Step { Step { column, size } }
@@ -153,4 +155,41 @@ test "a step that changes no number changes no row" {
   options = DrawOptions { steps: [step("end", 1.0), step("price", 0.5), step("start", 1.0)] }
   expect lookalike.draw(model, 500, rules, options).drawn.rows
     == lookalike.draw(model, 500, rules).drawn.rows
+}
+
+test "if both a rule and a step are wrong, the error is the rule's" {
+  options = DrawOptions { steps: [step("price", 0.0)] }
+  rules = [Rule.limit("cost", :above, 0.0)]
+  expect lookalike.draw(one_column("price", [80.0]), 1000, rules, options) fails RuleError(error)
+    and "{error}" == "a rule names cost, which isn't a column"
+}
+
+test "a step can put an end before its start, unless a rule forbids it" {
+  model = in_own_order(numbers(["start", "end"], [[101.0, 103.0]]), [:gap("end", "start")])
+  options = DrawOptions { steps: [step("end", 10.0)], max_tries: 7 }
+  expect different_rows(model, steps: options.steps) == ["101,100"]
+  expect lookalike.draw_up_to(model, 2, [:compare("end", :above, "start")], options).shortfall
+      is some(shortfall)
+    and "{shortfall}"
+      == "2 of 2 rows are missing, because max_tries ran out: 7 broke the rule at index 0"
+}
+
+test "a gap, two steps, a rule and the ban work together" {
+  source = numbers(["start", "end"], [[0.0, 20.0], [29.0, 36.0], [95.0, 135.0]])
+  model = in_own_order(source, [:gap("end", "start")])
+  steps = [step("start", 60.0), step("end", 10.0)]
+  expect different_rows(model, [:limit("end", :below, 160.0)], ban_copies: true, steps: steps)
+    == ["0,10", "0,40", "120,130", "120,140"]
+}
+
+fn product_in_cents(inputs: [Value]) -> Value { :number(product(inputs).as_number().round_to(2)) }
+
+test "a step doesn't make up for a function that leaves its result unrounded" {
+  source = numbers(["price", "quantity", "total"], [[0.35, 3.0, 1.05]])
+  (declared, row): (Declaration, Text) = each(
+    (:computed("total", ["price", "quantity"], product), "0.35,3,1"),
+    (:computed("total", ["price", "quantity"], product_in_cents), "0.35,3,1.1"),
+  )
+
+  expect different_rows(in_own_order(source, [declared]), steps: [step("total", 0.1)]) == [row]
 }
