@@ -21,6 +21,12 @@ pub spec fn Model.step_at(self, position: Int, steps: [Step]) -> F64? {
   size_for(steps, column.name)
 }
 
+// Whether there's a size for each column, which is that of its step, if it has one.
+internal spec fn Model.are_step_sizes(self, sizes: [F64?], steps: [Step]) -> Bool {
+  sizes.size == @source.columns.size
+    and every position, size in sizes { identical(size, @step_at(position, steps)) }
+}
+
 pub spec fn Model.is_rounded(self, position: Int, row: [Value], steps: [Step]) -> Bool {
   0 <= position < row.size and is_rounded_to(row[position], @step_at(position, steps))
 }
@@ -156,26 +162,13 @@ pub spec fn Model.leaf_for_ranks(self, position: Int, row_ranks: [Size]) -> [Siz
 
 // A number that the source lacks has the rank of the nearest that it has.
 pub spec fn Model.rank_of(self, position: Int, value: Value) -> Size {
-  if not 0 <= position < @plans.size { return 0 }
-  if @is_declared(position) { return @scales[position].rank(value) else 0 }
-  if @make_scale(position) is some(scale) { return scale.rank(value) else 0 }
-
-  // To a proof, making a scale may run out of memory. A draw with no steps never makes one.
-  row = @source.rows.find_where(own => own.get(position) == value) else return 0
-  @ranked[position].ranks.get(row) else 0
-}
-
-// Whether the rounding has the scale that the column at this position needs.
-internal spec fn Model.can_round(self, position: Int, rounding: Rounding) -> Bool {
-  0 <= position < @plans.size
-    and if rounding.step is not none and not @is_declared(position) {
-      @make_scale(position) is some(scale) and identical(rounding.scale, scale)
-    }
+  if 0 <= position < @plans.size { @ranked[position].scale.rank(value) else 0 } else { 0 }
 }
 
 spec fn Model.gap_rank_of(self, position: Int, row: [Value]) -> Size {
   some(:gap(base)) = @plans.get(position) else return 0
-  @scales[@plans.size + position].rank(:number(declarations.gap_in(row, position, base))) else 0
+  @ranked[@plans.size + position].scale.rank(:number(declarations.gap_in(row, position, base)))
+    else 0
 }
 
 // Whether these are the row's ranks for the column at this position, and for any gap that it has.
@@ -198,16 +191,10 @@ spec fn is_known(at: Size, plans: [Plan], earlier: [Size]) -> Bool {
 }
 
 // Whether the scale gives each source row's gap its rank. Only a gap column has any.
-spec fn ranks_gaps(
-  gaps: RankedColumn,
-  scale: Scale,
-  source: Table,
-  position: Int,
-  plan: Plan,
-) -> Bool {
+spec fn ranks_gaps(gaps: RankedColumn, source: Table, position: Int, plan: Plan) -> Bool {
   :gap(base) = plan else return gaps.ranks.is_empty()
-  gaps.has_rows(source.rows.size) and scale.has_numbers() and every at, own in source.rows {
-    scale.rank(:number(declarations.gap_in(own, position, base))) == gaps.ranks[at]
+  gaps.has_rows(source.rows.size) and gaps.scale.has_numbers() and every at, own in source.rows {
+    gaps.scale.rank(:number(declarations.gap_in(own, position, base))) == gaps.ranks[at]
   }
 }
 

@@ -6,8 +6,7 @@ import parallel
 import ./decimals
 import ./declarations { Declaration, DeclarationError, Plan }
 import ./ranks { RankedColumn }
-import ./scales { Scale }
-import ./steps { Rounding, Step, is_rounded_to, rounded, size_for }
+import ./steps { Step, is_rounded_to, round_to, rounded, size_for }
 import ./tables { Table, Value }
 import ./trees { LeafSize, Tree, TreeLimits }
 
@@ -20,14 +19,13 @@ pub type Model {
   // These two are indexed by a column's position in the source.
   plans: List<Plan>,
   trees: List<Tree?>,
-  // These two have an item for each column's values, and then one for each column's gaps. The
-  // second is empty except for a gap column, and an undeclared column needs no scale.
+  // This has an item for each column's values, and then one for each column's gaps, which is empty
+  // except for a gap column.
   ranked: List<RankedColumn>,
-  scales: List<Scale>,
 }
   claim @source.rows.size > 0 and is_order_of(@source, @order)
   claim declarations.plans_suit(@plans, @source, @order) and @trees.size == @plans.size
-  claim @ranked.size == 2 * @plans.size and @scales.size == 2 * @plans.size
+  claim @ranked.size == 2 * @plans.size
   claim every position, plan in @plans {
     if plan is :gap(base) {
       base != position and declarations.has_gaps(@source, position, base)
@@ -36,18 +34,8 @@ pub type Model {
 
   claim every position, plan in @plans {
     @ranked[position].stands_for(@source, position)
-      and (plan is :undeclared
-        or @scales[position].is_for(@source, position, @ranked[position].ranks))
-  }
-
-  claim every position, plan in @plans {
-    ranks_gaps(
-      @ranked[@plans.size + position],
-      @scales[@plans.size + position],
-      @source,
-      position,
-      plan,
-    )
+      and @ranked[position].scale.is_for(@source, position, @ranked[position].ranks)
+      and ranks_gaps(@ranked[@plans.size + position], @source, position, plan)
   }
 
   claim every position, grown in @trees {
@@ -154,7 +142,8 @@ fn grow_model(
   claim identical(result.plans, old plans) and result.min_leaf == limits.min_leaf
 
   width = source.columns.size
-  (ranked, scales) = rank_source(source, plans)
+  ranked = parallel.filled_by(width, position => ranks.rank_column(source, position))
+    + parallel.filled_by(width, position => rank_gaps(source, position, plans[position]))
   grown = parallel.filled_by(width, position => {
     if plans[position] is :computed(_, _) { return none }
 
@@ -163,67 +152,17 @@ fn grow_model(
     some(trees.grow(ranked, known_from(plans, order[..turn]), target, limits))
   })
 
-  Model { source, order, min_leaf: limits.min_leaf, plans, trees: grown, ranked, scales }
+  Model { source, order, min_leaf: limits.min_leaf, plans, trees: grown, ranked }
 }
 
-// Returns a model's `ranked` and `scales`.
-fn rank_source(source: Table, plans: [Plan]) -> (List<RankedColumn>, List<Scale>) {
-  proved require source.rows.size > 0 and plans.size == source.columns.size
-  proved require every position, plan in plans {
-    if plan is :gap(base) { declarations.has_gaps(source, position, base) }
-  }
-
-  claim result.0.size == 2 * plans.size and result.1.size == 2 * plans.size
-  claim every position, plan in plans {
-    result.0[position].stands_for(source, position)
-      and (plan is :undeclared
-        or result.1[position].is_for(source, position, result.0[position].ranks))
-  }
-
-  claim every position, plan in plans {
-    spec at = plans.size + position
-    ranks_gaps(result.0[at], result.1[at], source, position, plan)
-  }
-
-  ranked = parallel.filled_by(plans.size, position => ranks.rank_column(source, position))
-  var scales = List<Scale>(), gap_ranks = List<RankedColumn>(), gap_scales = List<Scale>()
-  for position, plan in plans {
-    invariant scales.size == position and gap_ranks.size == position and gap_scales.size == position
-    invariant every done in 0..position {
-      plans[done] is :undeclared or scales[done].is_for(source, done, ranked[done].ranks)
-    }
-
-    invariant every done in 0..position {
-      ranks_gaps(gap_ranks[done], gap_scales[done], source, done, plans[done])
-    }
-
-    scales.push(
-      if plan is :undeclared {
-        Scale.empty()
-      } else {
-        Scale.of_column(source, position, ranked[position])
-      }
-    )
-
-    (gaps, scale) = rank_gaps(source, position, plan)
-    gap_ranks.push(gaps)
-    gap_scales.push(scale)
-  }
-
-  (ranked + gap_ranks, scales + gap_scales)
-}
-
-fn rank_gaps(source: Table, position: Size, plan: Plan) -> (RankedColumn, Scale) {
+fn rank_gaps(source: Table, position: Size, plan: Plan) -> RankedColumn {
   proved require source.rows.size > 0
   proved require if plan is :gap(base) { declarations.has_gaps(source, position, base) }
-  claim ranks_gaps(result.0, result.1, source, position, plan)
+  claim ranks_gaps(result, source, position, plan)
   claim never panics
 
-  :gap(base) = plan else return (RankedColumn { kind: :number, ranks: [] }, Scale.empty())
-  gaps = declarations.gaps_in(source, position, base)
-  ranked = ranks.rank_numbers(gaps)
-  scale = Scale.of_numbers(gaps, ranked.ranks)
-  (ranked, scale)
+  :gap(base) = plan else return ranks.rank_numbers([])
+  ranks.rank_numbers(declarations.gaps_in(source, position, base))
 }
 
 // Returns what a tree may ask about these columns, which is their values and any gaps.
@@ -327,55 +266,47 @@ internal fn Model.rank(self, row: Size, position: Size) -> Size {
   @ranked[position].ranks[row]
 }
 
-// Returns how a draw with these steps rounds the column at this position.
-internal fn Model.rounding(self, position: Size, steps: [Step]) -> Rounding {
-  proved require position < @source.columns.size
-  claim identical(result.step, @step_at(position, steps)) and @can_round(position, result)
+// Returns the size of each column's step, if it has one.
+internal fn Model.step_sizes(self, steps: [Step]) -> List<F64?> {
+  claim @are_step_sizes(result, steps)
 
-  step = steps.first_where(own => own.column == @source.columns[position].name)?.size
-  scale = if step is none { none } else { @make_scale(position) }
-  Rounding { step, scale: scale else Scale.empty() }
-}
-
-// Returns none for a declared column, which already has one.
-fn Model.make_scale(self, position: Size) -> Scale? {
-  proved require position < @source.columns.size
-  claim (result is none) == @is_declared(position)
-  claim if result is some(scale) { scale.is_for(@source, position, @ranked[position].ranks) }
-
-  if @plans[position] is not :undeclared { return none }
-  Scale.of_column(@source, position, @ranked[position])
+  @source.columns.map(column => steps.first_where(step => step.column == column.name)?.size)
 }
 
 // Returns a source row with its numbers rounded as a draw would round them, so a gap is added to
 // its rounded base. Returns none if that leads to a number that isn't finite.
-internal fn Model.rounded_row(self, donor: Size, roundings: [Rounding]) -> List<Value>? {
-  proved require donor < @source.rows.size and roundings.size == @source.columns.size
+internal fn Model.rounded_row(self, donor: Size, step_sizes: [F64?]) -> List<Value>? {
+  proved require donor < @source.rows.size and step_sizes.size == @source.columns.size
   claim if result is some(row) {
     tables.is_row_of(@source.columns, row)
-      and every position, rounding in roundings { is_rounded_to(row[position], rounding.step) }
+      and every position, step in step_sizes { is_rounded_to(row[position], step) }
   }
 
-  own = @source.rows[donor]
-  var row = copy own
+  var row = copy @source.rows[donor]
   for turn, position in @order {
     invariant tables.is_row_of(@source.columns, row)
-    invariant every done in @order[..turn] { is_rounded_to(row[done], roundings[done].step) }
+    invariant every done in @order[..turn] { is_rounded_to(row[done], step_sizes[done]) }
 
-    :number(number) = own[position] else continue
-    value = roundings[position].apply(
-      if @plans[position] is :gap(base) {
-        decimals.add_gap(row[base].as_number(), own[base].as_number(), number)
-      } else {
-        number
-      }
-    )
-
-    if not value.is_finite() { return none }
-    row[position] = :number(value)
+    if row[position] is :category(_) { continue }
+    value = @donation(donor, position, step_sizes[position], row)
+    if not value.fits(:number) { return none }
+    row[position] = value
   }
 
   row
+}
+
+// Returns the donor's value for this column, or else the row's base plus the donor's gap, rounded
+// to any step.
+fn Model.donation(self, donor: Size, position: Size, step: F64?, row: [Value]) -> Value {
+  proved require donor < @source.rows.size and position < @source.columns.size
+  proved require tables.is_row_of(@source.columns, row)
+  claim identical(result, rounded(@gift(donor, position, row), step))
+
+  own = @source.rows[donor]
+  :gap(base) = @plans[position] else return round_to(own[position], step)
+  end = decimals.add_gap(row[base].as_number(), own[base].as_number(), own[position].as_number())
+  round_to(:number(end), step)
 }
 
 // Gives a row the donor's value for this column, or else its gap, rounded to any step, and updates
@@ -384,45 +315,37 @@ internal fn Model.donate(
   self,
   donor: Size,
   position: Size,
-  rounding: Rounding,
+  step: F64?,
   edit row: List<Value>,
   edit row_ranks: List<Size>,
 ) -> Bool {
-  spec given = rounded(@gift(donor, position, old row), rounding.step)
-  proved require donor < @source.rows.size
-    and @has_tree(position)
-    and @can_round(position, rounding)
+  spec given = rounded(@gift(donor, position, old row), step)
+  proved require donor < @source.rows.size and @has_tree(position)
   proved require tables.is_row_of(@source.columns, row) and row_ranks.size == 2 * row.size
   claim result == @can_take(position, old row, given)
-  claim result or @is_declared(position) or rounding.step is not none
+  claim result or @is_declared(position) or step is not none
   claim if result { identical(row, (old row).with_item_at(position, given)) }
   claim if result { @is_ranked(position, row, row_ranks) }
   claim keeps_other_ranks(old row_ranks, row_ranks, position, @plans.size)
 
-  own = @source.rows[donor]
-  :gap(base) = @plans[position] else {
-    if rounding.step is not none and own[position] is :number(number) {
-      value = Value.number(rounding.apply(number))
-      row_ranks[position] = rounding.scale.rank(value) else return false
-      row[position] = value
-    } else {
-      row[position] = own[position]
-      row_ranks[position] = @rank(donor, position)
-    }
-
+  // A donor's own value has the donor's rank, which saves searching the scale.
+  if @plans[position] is :undeclared and step is none {
+    row[position] = @source.rows[donor][position]
+    row_ranks[position] = @rank(donor, position)
     return true
   }
 
-  start = row[base].as_number()
-  end = rounding.apply(decimals.add_gap(start, own[base].as_number(), own[position].as_number()))
-  rank = @scales[position].rank(:number(end)) else return false
+  value = @donation(donor, position, step, row)
+  row_ranks[position] = @ranked[position].scale.rank(value) else return false
 
   // The row's own gap differs from the donor's if the sum was rounded.
-  gap_at = @plans.size + position
-  gap_rank = @scales[gap_at].rank(:number(decimals.gap(start, end))) else return false
-  row[position] = :number(end)
-  row_ranks[position] = rank
-  row_ranks[gap_at] = gap_rank
+  if @plans[position] is :gap(base) {
+    gap_at = @plans.size + position
+    gap = decimals.gap(row[base].as_number(), value.as_number())
+    row_ranks[gap_at] = @ranked[gap_at].scale.rank(:number(gap)) else return false
+  }
+
+  row[position] = value
   true
 }
 
@@ -431,7 +354,7 @@ internal fn Model.donate(
 internal fn Model.compute(
   self,
   position: Size,
-  rounding: Rounding,
+  step: F64?,
   edit row: List<Value>,
   edit row_ranks: List<Size>,
 ) -> Bool {
@@ -440,21 +363,20 @@ internal fn Model.compute(
   claim if result {
     row.size == (old row).size
       and identical(row, (old row).with_item_at(position, row[position]))
-      and @offers(position, old row, row[position], rounding.step)
+      and @offers(position, old row, row[position], step)
       and @can_take(position, old row, row[position])
       and @is_ranked(position, row, row_ranks)
   } else {
     any value: Value {
-      @offers(position, old row, value, rounding.step) and not @can_take(position, old row, value)
+      @offers(position, old row, value, step) and not @can_take(position, old row, value)
     }
   }
 
   claim keeps_other_ranks(old row_ranks, row_ranks, position, @plans.size)
 
   :computed(inputs, _) = @plans[position] else panic("the column is computed")
-  var value = @plans[position].call(inputs.map(input => copy row[input]))
-  if value is :number(number) { value = :number(rounding.apply(number)) }
-  row_ranks[position] = @scales[position].rank(value) else return false
+  value = round_to(@plans[position].call(inputs.map(input => copy row[input])), step)
+  row_ranks[position] = @ranked[position].scale.rank(value) else return false
   row[position] = value
   true
 }

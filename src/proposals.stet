@@ -4,7 +4,7 @@ import parallel
 import random { Rng }
 import ./models { Model }
 import ./rules { Lookup, Rule }
-import ./steps { Rounding, Step, rounded }
+import ./steps { Step, rounded }
 import ./tables { Column, Value }
 
 // How many donors a cell may try before its row is given up. Without these second chances, a row
@@ -24,7 +24,7 @@ pub type Proposer {
   // The same, with the other rules that those may rely on.
   consulted: List<List<Size>>,
   // There's one for each column.
-  roundings: List<Rounding>,
+  step_sizes: List<F64?>,
   // The source's rows as the rules have to see them. It's empty if there are no steps or no rules.
   rounded_rows: List<List<Value>?>,
 }
@@ -38,11 +38,7 @@ pub type Proposer {
   claim every indexes in @due { are_ascending_below(indexes, @rules.size) }
   claim every indexes in @consulted { is_closed(indexes, @named) }
 
-  claim @roundings.size == @model.source.columns.size and every position, rounding in @roundings {
-    identical(rounding.step, @model.step_at(position, @steps))
-      and @model.can_round(position, rounding)
-  }
-
+  claim @model.are_step_sizes(@step_sizes, @steps)
   claim @steps.is_empty() or @rules.is_empty() or @rounded_rows.size == @model.source.rows.size
   claim every own in @rounded_rows {
     if own is some(row) { @model.is_rounded_row(row, @steps) }
@@ -110,11 +106,11 @@ pub fn Proposer.new(model: Model, rules: [Rule], steps: [Step]) -> Proposer {
   )
 
   consulted = due.map(indexes => rules_within(named, indexes))
-  roundings = List.filled_by(columns.size, position => model.rounding(position, steps))
+  step_sizes = model.step_sizes(steps)
   rounded_count = if steps.is_empty() or rules.is_empty() { 0 } else { model.source.rows.size }
-  rounded_rows = parallel.filled_by(rounded_count, donor => model.rounded_row(donor, roundings))
+  rounded_rows = parallel.filled_by(rounded_count, donor => model.rounded_row(donor, step_sizes))
   lookups = rules.map(rule => Lookup.new(rule))
-  Proposer { model, rules, steps, lookups, named, due, consulted, roundings, rounded_rows }
+  Proposer { model, rules, steps, lookups, named, due, consulted, step_sizes, rounded_rows }
 }
 
 // Returns the position of the rule's last column. A rule on no columns is due at the first, since
@@ -197,7 +193,7 @@ pub fn Proposer.propose(self, edit rng: Rng) -> Proposal {
     if @model.is_computed(position) {
       spec before = row
       spec ranks_before = row_ranks
-      if not @model.compute(position, @roundings[position], edit row, edit row_ranks) {
+      if not @model.compute(position, @step_sizes[position], edit row, edit row_ranks) {
         return :stopped_by_value(position)
       }
 
@@ -219,9 +215,9 @@ pub fn Proposer.propose(self, edit rng: Rng) -> Proposal {
       donor = rng.choice(donors) else panic("no leaf is empty")
       spec before = row
       spec ranks_before = row_ranks
-      spec step = @roundings[position].step
+      spec step = @step_sizes[position]
       prove @model.offers(position, row, rounded(@model.gift(donor, position, row), step), step)
-      if not @model.donate(donor, position, @roundings[position], edit row, edit row_ranks) {
+      if not @model.donate(donor, position, @step_sizes[position], edit row, edit row_ranks) {
         return :stopped_by_value(position)
       }
 

@@ -1,11 +1,18 @@
 // The trees see each value as its rank in its column. So a column's unit doesn't matter, and one
 // huge outlier can't take over a tree or overflow its sums.
 
+import ./nearest
+import ./scales { Scale }
 import ./tables { Kind, Table, Value }
 
-// There's a rank for each row. A category's is the first row that has it, so that nothing that's
-// learned can depend on its spelling.
-pub data RankedColumn { kind: Kind, ranks: List<Size> }
+pub data RankedColumn {
+  kind: Kind,
+  // There's a rank for each row. A category's is the first row that has it, so that nothing that's
+  // learned can depend on its spelling.
+  ranks: List<Size>,
+  // This gives the same ranks by value, for a drawn value that isn't a donor's own.
+  scale: Scale,
+}
 
 // Whether there's a rank for each of this many rows, and each is below that number.
 pub spec fn RankedColumn.has_rows(self, row_count: Int) -> Bool {
@@ -31,30 +38,44 @@ pub spec fn RankedColumn.stands_for(self, source: Table, position: Int) -> Bool 
 pub fn rank_column(source: Table, position: Size) -> RankedColumn {
   require position < source.columns.size
   claim result.stands_for(source, position)
+  claim if source.rows.size > 0 { result.scale.is_for(source, position, result.ranks) }
   claim never panics
 
-  kind = source.columns[position].kind
-  ranks = match kind {
-    :number => middle_ranks(source.numbers(position))
-    :category => first_rows(source.categories(position))
+  match source.columns[position].kind {
+    :number => rank_numbers(source.numbers(position))
+    :category => rank_categories(source.categories(position))
   }
-
-  RankedColumn { kind, ranks }
 }
 
 pub fn rank_numbers(numbers: [F64]) -> RankedColumn {
   proved require every number in numbers { number.is_finite() }
-  claim result.has_rows(numbers.size)
+  claim result.kind == :number and result.has_rows(numbers.size)
   claim every i, a in numbers {
     every j, b in numbers { (result.ranks[i] < result.ranks[j]) == (a < b) }
   }
 
-  RankedColumn { kind: :number, ranks: middle_ranks(numbers) }
+  claim result.scale.has_numbers() == (numbers.size > 0) and result.scale.has_no_categories()
+  claim every row, number in numbers { result.scale.rank(:number(number)) == result.ranks[row] }
+  claim never panics
+
+  rows = rows_by_value(numbers)
+  ascending = rows.map(row => numbers[row])
+  middles = middle_ranks(ascending)
+  var ranks = List.filled(numbers.size, Size(0))
+  for at, row in rows {
+    invariant every done in 0..at { ranks[rows[done]] == middles[done] }
+
+    ranks[row] = middles[at]
+  }
+
+  RankedColumn { kind: :number, ranks, scale: Scale.of_numbers(ascending, middles) }
 }
 
-fn first_rows(categories: [Str]) -> List<Size> {
-  claim result.size == categories.size
-  claim every row, first in result { categories.find(categories[row]) == first }
+fn rank_categories(categories: [Str]) -> RankedColumn {
+  claim result.kind == :category and result.ranks.size == categories.size
+  claim every row, first in result.ranks { categories.find(categories[row]) == first }
+  claim not result.scale.has_numbers()
+  claim every name: Text { result.scale.rank(:category(name)) == categories.find(name) }
 
   var firsts = Map<Text, Size>(), ranks = List<Size>()
   for row, category in categories {
@@ -64,46 +85,41 @@ fn first_rows(categories: [Str]) -> List<Size> {
     ranks.push(firsts.get_or_insert(category, row))
   }
 
-  ranks
+  RankedColumn { kind: :category, ranks, scale: Scale.of_categories(firsts) }
 }
 
-// Equal values share the middle of the places that they'd have in sorted order.
-fn middle_ranks<T: Ordered + Copy>(values: [T]) -> List<Size> {
-  proved require every value in values { value == value }  // There's no NaN.
-  claim result.size == values.size and every rank in result { rank < values.size }
-  claim every i, a in values {
-    every j, b in values { (result[i] < result[j]) == (a < b) }
+// Equal numbers share the middle of their places.
+fn middle_ranks(ascending: [F64]) -> List<Size> {
+  proved require nearest.is_ascending(ascending)
+  claim result.size == ascending.size and every rank in result { rank < ascending.size }
+  claim every i, a in ascending {
+    every j, b in ascending { (result[i] < result[j]) == (a < b) }
   }
 
-  sorted_rows = rows_by_value(values)
-  var ranks = List.filled(values.size, Size(0)), lower = 0
-  while lower < values.size {
-    invariant every i in 0..lower { ranks[sorted_rows[i]] < lower }
+  var ranks = List.filled(ascending.size, Size(0)), lower = 0
+  while lower < ascending.size {
+    invariant every i in 0..lower { ranks[i] < lower }
     invariant every i in 0..lower {
-      every j in lower..values.size { values[sorted_rows[i]] < values[sorted_rows[j]] }
+      every j in lower..ascending.size { ascending[i] < ascending[j] }
     }
 
     invariant every i in 0..lower {
-      every j in 0..lower {
-        (ranks[sorted_rows[i]] < ranks[sorted_rows[j]])
-          == (values[sorted_rows[i]] < values[sorted_rows[j]])
-      }
+      every j in 0..lower { (ranks[i] < ranks[j]) == (ascending[i] < ascending[j]) }
     }
 
-    value = values[sorted_rows[lower]]
     var upper = lower + 1
-    while upper < values.size and values[sorted_rows[upper]] == value {
-      invariant every i in lower..upper { values[sorted_rows[i]] == value }
+    while upper < ascending.size and ascending[upper] == ascending[lower] {
+      invariant every i in lower..upper { ascending[i] == ascending[lower] }
 
       upper += 1
     }
 
     spec before = ranks
     for at in lower..upper {
-      invariant every i in 0..lower { ranks[sorted_rows[i]] == before[sorted_rows[i]] }
-      invariant every i in lower..at { ranks[sorted_rows[i]] == (lower + upper) / 2 }
+      invariant every i in 0..lower { ranks[i] == before[i] }
+      invariant every i in lower..at { ranks[i] == (lower + upper) / 2 }
 
-      ranks[sorted_rows[at]] = (lower + upper) / 2
+      ranks[at] = (lower + upper) / 2
     }
 
     lower = upper
@@ -112,16 +128,16 @@ fn middle_ranks<T: Ordered + Copy>(values: [T]) -> List<Size> {
   ranks
 }
 
-// This is `sorted_indexes`, but much faster on a long list of numbers.
-fn rows_by_value<T: Ordered + Copy>(values: [T]) -> List<Int> {
-  proved require every value in values { value == value }
-  claim result.size == values.size and every row in result { 0 <= row < values.size }
-  claim result.all_distinct(row => row) and every row in 0..values.size { result.has(row) }
+// This is `sorted_indexes`, but much faster on a long list.
+fn rows_by_value(numbers: [F64]) -> List<Int> {
+  proved require every number in numbers { not number.is_nan() }
+  claim result.size == numbers.size and every row in result { 0 <= row < numbers.size }
+  claim result.all_distinct(row => row) and every row in 0..numbers.size { result.has(row) }
   claim every i, later in result {
-    every j in 0..i { not values[later] < values[result[j]] }
+    every j in 0..i { not numbers[later] < numbers[result[j]] }
   }
 
-  var pairs = List.filled_by(values.size, row => (copy values[row], row))
+  var pairs = List.filled_by(numbers.size, row => (numbers[row], row))
   pairs.sort_by(pair => pair.0)
   pairs.map(pair => pair.1)
 }

@@ -1,5 +1,5 @@
-expect middle_ranks([1e300, -4.0, 2.5]) == [2, 0, 1]
-expect middle_ranks([0.0, -0.0, 0.0, 1.0]) == [1, 1, 1, 3]
+expect rank_numbers([1e300, -4.0, 2.5]).ranks == [2, 0, 1]
+expect rank_numbers([0.0, -0.0, 0.0, 1.0]).ranks == [1, 1, 1, 3]
 
 test "a category is ranked by the first row that has it" {
   sizes = Table.new(
@@ -7,11 +7,12 @@ test "a category is ranked by the first row that has it" {
     [[:category("small")], [:category("large")], [:category("small")]],
   )
 
-  expect rank_column(sizes, 0) == RankedColumn { kind: :category, ranks: [0, 1, 0] }
+  ranked = rank_column(sizes, 0)
+  expect ranked.kind == :category and ranked.ranks == [0, 1, 0]
 }
 
 test "ranks are in the same order as their values" (values: List<u8>) {
-  ranks = middle_ranks(values)
+  ranks = rank_numbers(values.map(value => F64(value))).ranks
   for i, a in values {
     expect ranks[i] < values.size
     for j, b in values { expect (a < b) == (ranks[i] < ranks[j]) }

@@ -1,10 +1,9 @@
 // Finds a rank for a value that no donor had, so that later trees can ask about it.
 
 import ./nearest
-import ./ranks { RankedColumn }
 import ./tables { Table, Value }
 
-// Only the fields for one kind of value are filled in. An empty scale has no rank for anything.
+// Only the fields for one kind of value are filled in.
 pub type Scale {
   ascending: List<F64> = [],
   // There's one for each of those numbers.
@@ -26,52 +25,29 @@ pub spec fn Scale.is_for(self, source: Table, position: Int, ranks: [Size]) -> B
 
 pub spec fn Scale.has_numbers(self) -> Bool { @ascending.size > 0 }
 
-pub fn Scale.empty() -> Scale { Scale {} }
+pub spec fn Scale.has_no_categories(self) -> Bool { @category_ranks.is_empty() }
 
-pub fn Scale.of_column(source: Table, position: Size, column: RankedColumn) -> Scale {
-  proved require source.rows.size > 0 and column.stands_for(source, position)
-  claim result.is_for(source, position, column.ranks)
+pub fn Scale.of_numbers(take ascending: List<F64>, take ranks: List<Size>) -> Scale {
+  proved require ranks.size == ascending.size and nearest.is_ascending(ascending)
+  proved require every number in ascending { number.is_finite() }
+  proved require every i, a in ascending {
+    every j, b in ascending { a != b or ranks[i] == ranks[j] }
+  }
+
+  claim result.has_numbers() == (old ascending.size > 0) and result.has_no_categories()
+  claim every at, number in old ascending { result.rank(:number(number)) == (old ranks)[at] }
   claim never panics
 
-  match source.columns[position].kind {
-    :number => Scale.of_numbers(source.numbers(position), column.ranks)
-    :category => Scale.of_categories(source.categories(position), column.ranks)
-  }
+  Scale { ascending, number_ranks: ranks }
 }
 
-pub fn Scale.of_numbers(numbers: [F64], ranks: [Size]) -> Scale {
-  proved require ranks.size == numbers.size and every number in numbers { number.is_finite() }
-  proved require every i, a in numbers {
-    every j, b in numbers { a != b or ranks[i] == ranks[j] }
-  }
-
-  claim result.has_numbers() == (numbers.size > 0) and result.category_ranks.is_empty()
-  claim every at, number in numbers { result.rank(:number(number)) == ranks[at] }
-  claim never panics
-
-  rows = numbers.sorted_indexes((a, b) => a < b)
-  ascending = rows.map(row => numbers[row])
-  number_ranks = rows.map(row => ranks[row])
-  prove nearest.is_ascending(ascending)
-  Scale { ascending, number_ranks }
-}
-
-fn Scale.of_categories(categories: [Str], ranks: [Size]) -> Scale {
-  proved require ranks.size == categories.size
-  proved require every i, a in categories {
-    every j, b in categories { a != b or ranks[i] == ranks[j] }
-  }
-
+pub fn Scale.of_categories(take ranks: Map<Text, Size>) -> Scale {
   claim not result.has_numbers()
-  claim every at, category in categories { result.category_ranks.get(category) == ranks[at] }
   claim every category: Text {
-    result.category_ranks.has(category) == any own in categories { own == category }
+    result.rank(:category(category)) == (old ranks).get(category)
   }
 
-  var category_ranks = Map<Text, Size>()
-  for row, category in categories { category_ranks[category] = ranks[row] }
-
-  Scale { category_ranks }
+  Scale { category_ranks: ranks }
 }
 
 // A number that the source lacks has the rank of the nearest. Returns none for a number that isn't

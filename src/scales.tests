@@ -1,8 +1,9 @@
+import ./ranks
 import ./tables { Column, Kind }
 
 fn scale_of(kind: Kind, values: [Value]) -> Scale {
   source = Table.new([Column { name: "a", kind }], values.map(value => [copy value]))
-  Scale.of_column(source, 0, ranks.rank_column(source, 0))
+  ranks.rank_column(source, 0).scale
 }
 
 test "a number has the rank of the nearest in the source" {

@@ -1,5 +1,11 @@
-fn numbers(ranks: [Size]) -> RankedColumn { RankedColumn { kind: :number, ranks } }
-fn categories(ranks: [Size]) -> RankedColumn { RankedColumn { kind: :category, ranks } }
+import ./scales { Scale }
+
+// Splitting never looks at a column's scale.
+fn numbers(ranks: [Size]) -> RankedColumn {
+  RankedColumn { kind: :number, ranks, scale: Scale.of_numbers([], []) }
+}
+
+fn categories(ranks: [Size]) -> RankedColumn { RankedColumn { ..numbers(ranks), kind: :category } }
 
 // Splits all the rows, to learn the last column from the others.
 fn split_of(columns: [RankedColumn], min_leaf: Size) -> Split? {

@@ -1,7 +1,6 @@
 // The steps that a draw rounds its numbers to.
 
 import ./decimals
-import ./scales { Scale }
 import ./tables { Column, Table, Value }
 
 // Each number that's drawn for the column is rounded to the nearest multiple of the size.
@@ -72,13 +71,11 @@ pub fn validate(steps: [Step], source: Table) fails StepError {
   }
 }
 
-// How one draw treats one column's numbers.
-pub data Rounding {
-  step: F64?,
-  // This ranks an undeclared column's rounded numbers, since a model has no scale for them.
-  scale: Scale,
-}
+// Rounds a drawn value to its column's step, if there is one.
+pub fn round_to(take value: Value, step: F64?) -> Value {
+  claim identical(result, rounded(old value, step))
 
-pub fn Rounding.apply(self, number: F64) -> F64 {
-  if @step is some(step) { decimals.round(number, step) } else { number }
+  some(size) = step else return value
+  :number(number) = value else return value
+  :number(decimals.round(number, size))
 }

@@ -1,8 +1,12 @@
+import ./scales { Scale }
 import ./tables { Column, Table, Value }
 
 type Digit = Int where 0 <= it <= 9
 
-fn categories(ranks: [Size]) -> RankedColumn { RankedColumn { kind: :category, ranks } }
+// A tree never looks at a column's scale.
+fn categories(ranks: [Size]) -> RankedColumn {
+  RankedColumn { kind: :category, ranks, scale: Scale.of_categories(Map()) }
+}
 
 fn Tree.depth(self, at: Size = 0) -> Int {
   :branch(_, _, yes, no) = @nodes[at] else return 0
