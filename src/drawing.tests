@@ -30,7 +30,7 @@ fn possible_rows(model: Model, rows: Rows) -> List<List<Value>> {
   for choice in 0..rows.size.pow(3) {
     donors = List.filled_by(3, at => Size(choice / rows.size.pow(at) % rows.size))
     row_ranks = List.filled_by(3, at => model.rank(donors[at], at))
-    if every at in 0..3 { model.donors(at, row_ranks + [0, 0, 0]).has(donors[at]) } {
+    if every at in 0..3 { model.donors(at, row_ranks).has(donors[at]) } {
       possible.push(List.filled_by(3, at => copy model.source.rows[donors[at]][at]))
     }
   }

@@ -54,10 +54,10 @@ pub spec fn Model.matching_leaf(self, position: Int, row: [Value]) -> [Size] {
   claim result.all_distinct(donor => donor) and every donor in result { donor < @source.rows.size }
 
   if @trees.get(position) is some(some(tree)) {
-    proof trees.leaf_is_sound(tree, @ranked, @source.rows.size, ranks_in(self, row))
+    proof trees.leaf_is_sound(tree, @features.ranked, @source.rows.size, @features.ranks_in(row))
   }
 
-  @leaf_for_ranks(position, ranks_in(self, row))
+  @leaf_for_ranks(position, @features.ranks_in(row))
 }
 
 // Whether the column at this position may be offered this value, given the row's earlier columns.
@@ -162,44 +162,25 @@ pub spec fn Model.leaf_for_ranks(self, position: Int, row_ranks: [Size]) -> [Siz
 
 // A number that the source lacks has the rank of the nearest that it has.
 pub spec fn Model.rank_of(self, position: Int, value: Value) -> Size {
-  if 0 <= position < @plans.size { @ranked[position].scale.rank(value) else 0 } else { 0 }
+  if not 0 <= position < @plans.size { return 0 }
+  @features.ranked[position].scale.rank(value) else 0
 }
 
-spec fn Model.gap_rank_of(self, position: Int, row: [Value]) -> Size {
-  some(:gap(base)) = @plans.get(position) else return 0
-  @ranked[@plans.size + position].scale.rank(:number(declarations.gap_in(row, position, base)))
-    else 0
+// Whether there's a rank for each feature.
+internal spec fn Model.has_room(self, row_ranks: [Size]) -> Bool {
+  row_ranks.size == @features.ranked.size
 }
 
 // Whether these are the row's ranks for the column at this position, and for any gap that it has.
 internal spec fn Model.is_ranked(self, position: Int, row: [Value], row_ranks: [Size]) -> Bool {
-  0 <= position < @plans.size
-    and row.size == @plans.size
-    and row_ranks.size == 2 * row.size
-    and row_ranks[position] == @rank_of(position, row[position])
-    and if @plans[position] is :gap(_) {
-      row_ranks[row.size + position] == @gap_rank_of(position, row)
-    }
+  @features.is_ranked(position, row, row_ranks)
 }
 
-// Whether this index into `ranked` is of an earlier column's values, or of its gaps.
-spec fn is_known(at: Size, plans: [Plan], earlier: [Size]) -> Bool {
-  any position in earlier {
-    position < plans.size
-      and (at == position or (at == plans.size + position and plans[position] is :gap(_)))
-  }
-}
-
-// Whether the scale gives each source row's gap its rank. Only a gap column has any.
-spec fn ranks_gaps(gaps: RankedColumn, source: Table, position: Int, plan: Plan) -> Bool {
-  :gap(base) = plan else return gaps.ranks.is_empty()
-  gaps.has_rows(source.rows.size) and gaps.scale.has_numbers() and every at, own in source.rows {
-    gaps.scale.rank(:number(declarations.gap_in(own, position, base))) == gaps.ranks[at]
-  }
-}
-
-spec fn keeps_other_ranks(before: [Size], after: [Size], position: Int, width: Int) -> Bool {
-  after.size == before.size and every at, rank in before {
-    at == position or at == width + position or after[at] == rank
-  }
+internal spec fn Model.keeps_other_ranks(
+  self,
+  position: Int,
+  before: [Size],
+  after: [Size],
+) -> Bool {
+  @features.keeps_other_ranks(position, before, after)
 }

@@ -10,7 +10,7 @@ pub proof fn leaves_hold_their_matches(model: Model, position: Size, row: [Value
   claim leaf.has(donor) == (model.matching_leaf(position, model.source.rows[donor]) == leaf)
 
   spec own = model.source.rows[donor]
-  prove ranks_in(model, own) == trees.ranks_of(model.ranked, donor)
+  prove model.features.ranks_in(own) == trees.ranks_of(model.features.ranked, donor)
 }
 
 // The leaf depends only on the row so far, which is its columns that come earlier in the order.
@@ -21,7 +21,7 @@ pub proof fn later_columns_are_ignored(model: Model, turn: Size, a: [Value], b: 
   spec position = model.order[turn]
   claim model.matching_leaf(position, a) == model.matching_leaf(position, b)
 
-  earlier_ranks_find_the_leaf(model, turn, a, ranks_in(model, b))
+  earlier_ranks_find_the_leaf(model, turn, a, model.features.ranks_in(b))
 }
 
 // So do the values that a column is offered, and those that it can take.
@@ -56,14 +56,14 @@ internal proof fn earlier_ranks_find_the_leaf(
 ) {
   require turn < model.order.size
     and row.size == model.source.columns.size
-    and row_ranks.size == 2 * row.size
+    and model.has_room(row_ranks)
   require every position in model.order[..turn] { model.is_ranked(position, row, row_ranks) }
 
   spec position = model.order[turn]
   claim model.leaf_for_ranks(position, row_ranks) == model.matching_leaf(position, row)
 
   if model.trees[position] is some(tree) {
-    trees.other_ranks_are_ignored(tree, row_ranks, ranks_in(model, row))
+    trees.other_ranks_are_ignored(tree, row_ranks, model.features.ranks_in(row))
   }
 }
 
@@ -108,7 +108,7 @@ internal proof fn ranks_are_kept(
   spec position = model.order[turn]
 
   require identical(after, before.with_item_at(position, after[position]))
-  require keeps_other_ranks(ranks_before, ranks_after, position, before.size)
+  require model.keeps_other_ranks(position, ranks_before, ranks_after)
   require every earlier in model.order[..turn] { model.is_ranked(earlier, before, ranks_before) }
 
   claim every earlier in model.order[..turn] { model.is_ranked(earlier, after, ranks_after) }
@@ -146,12 +146,6 @@ internal proof fn begun_row_can_be_finished(model: Model, row: [Value], turns: S
     value_extends_row(model, turns, row, model.source.rows[donor][position], longer, [])
     begun_row_can_be_finished(model, longer, turns + 1)
   }
-}
-
-spec fn ranks_in(model: Model, row: [Value]) -> [Size] {
-  range_list(0, 2 * row.size).map(at => {
-    if at < row.size { model.rank_of(at, row[at]) } else { model.gap_rank_of(at - row.size, row) }
-  })
 }
 
 // The next three say what `can_give_with` means for each sort of column. `rounded` leaves a value

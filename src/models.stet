@@ -5,7 +5,7 @@ part model_meanings, model_proofs
 import parallel
 import ./decimals
 import ./declarations { Declaration, DeclarationError, Plan }
-import ./ranks { RankedColumn }
+import ./features { Features }
 import ./steps { Step, is_rounded_to, round_to, rounded, size_for }
 import ./tables { Table, Value }
 import ./trees { LeafSize, Tree, TreeLimits }
@@ -19,31 +19,23 @@ pub type Model {
   // These two are indexed by a column's position in the source.
   plans: List<Plan>,
   trees: List<Tree?>,
-  // This has an item for each column's values, and then one for each column's gaps, which is empty
-  // except for a gap column.
-  ranked: List<RankedColumn>,
+  features: Features,
 }
   claim @source.rows.size > 0 and is_order_of(@source, @order)
   claim declarations.plans_suit(@plans, @source, @order) and @trees.size == @plans.size
-  claim @ranked.size == 2 * @plans.size
+  claim @features.are_for(@source, @plans)
   claim every position, plan in @plans {
     if plan is :gap(base) {
       base != position and declarations.has_gaps(@source, position, base)
     }
   }
 
-  claim every position, plan in @plans {
-    @ranked[position].stands_for(@source, position)
-      and @ranked[position].scale.is_for(@source, position, @ranked[position].ranks)
-      and ranks_gaps(@ranked[@plans.size + position], @source, position, plan)
-  }
-
   claim every position, grown in @trees {
     (grown is none) == (@plans[position] is :computed(_, _))
       and if grown is some(tree) {
         tree.min_leaf == @min_leaf
-          and tree.sorts(@ranked, @source.rows.size)
-          and tree.asks_below(@ranked.size)
+          and tree.sorts(@features.ranked, @source.rows.size)
+          and tree.asks_below(@features.ranked.size)
       }
   }
 
@@ -52,7 +44,7 @@ pub type Model {
     position < @trees.size
       and if @trees[position] is some(tree) {
         every asked: Size {
-          not tree.asks_about(asked) or is_known(asked, @plans, @order[..turn])
+          not tree.asks_about(asked) or @features.is_among(asked, @order[..turn])
         }
       }
   }
@@ -141,41 +133,16 @@ fn grow_model(
   claim identical(result.source, old source) and result.order == old order
   claim identical(result.plans, old plans) and result.min_leaf == limits.min_leaf
 
-  width = source.columns.size
-  ranked = parallel.filled_by(width, position => ranks.rank_column(source, position))
-    + parallel.filled_by(width, position => rank_gaps(source, position, plans[position]))
-  grown = parallel.filled_by(width, position => {
+  features = Features.new(source, plans)
+  grown = parallel.filled_by(source.columns.size, position => {
     if plans[position] is :computed(_, _) { return none }
 
     turn = order.find(position) else panic("the order has every column")
-    target = if plans[position] is :gap(_) { width + position } else { position }
-    some(trees.grow(ranked, known_from(plans, order[..turn]), target, limits))
+    earlier = features.of_columns(order[..turn])
+    some(trees.grow(features.ranked, earlier, features.learned_for(position), limits))
   })
 
-  Model { source, order, min_leaf: limits.min_leaf, plans, trees: grown, ranked }
-}
-
-fn rank_gaps(source: Table, position: Size, plan: Plan) -> RankedColumn {
-  proved require source.rows.size > 0
-  proved require if plan is :gap(base) { declarations.has_gaps(source, position, base) }
-  claim ranks_gaps(result, source, position, plan)
-  claim never panics
-
-  :gap(base) = plan else return ranks.rank_numbers([])
-  ranks.rank_numbers(declarations.gaps_in(source, position, base))
-}
-
-// Returns what a tree may ask about these columns, which is their values and any gaps.
-fn known_from(plans: [Plan], earlier: [Size]) -> List<Size> {
-  proved require every position in earlier { position < plans.size }
-  claim every at in result { is_known(at, plans, earlier) }
-
-  var known = copy earlier
-  for position in earlier {
-    if plans[position] is :gap(_) { known.push(plans.size + position) }
-  }
-
-  known
+  Model { source, order, min_leaf: limits.min_leaf, plans, trees: grown, features }
 }
 
 fn resolve_order(source: Table, names: [Text]) -> List<Size> fails LearnError {
@@ -246,16 +213,23 @@ pub fn Model.leaf_sizes(self, position: Size) -> List<Size> {
   if @trees[position] is some(tree) { tree.leaf_sizes() } else { [] }
 }
 
+// Returns the ranks of a row that has no values yet. There's one for each feature.
+internal fn Model.blank_ranks(self) -> List<Size> {
+  claim @has_room(result)
+
+  List.filled(@features.ranked.size, Size(0))
+}
+
 // Returns the source rows that may give this column its value, in a row whose earlier values and
 // gaps have these ranks.
 internal fn Model.donors(self, position: Size, row_ranks: [Size]) -> [Size] {
   from self
-  proved require @has_tree(position) and row_ranks.size == 2 * @source.columns.size
+  proved require @has_tree(position) and @has_room(row_ranks)
   claim result == @leaf_for_ranks(position, row_ranks)
   claim result.size > 0 and every donor in result { donor < @source.rows.size }
 
   some(tree) = @trees[position] else panic("only a computed column has no tree")
-  proof trees.leaf_is_sound(tree, @ranked, @source.rows.size, row_ranks)
+  proof trees.leaf_is_sound(tree, @features.ranked, @source.rows.size, row_ranks)
   tree.matching_rows(row_ranks)
 }
 
@@ -263,7 +237,7 @@ internal fn Model.rank(self, row: Size, position: Size) -> Size {
   proved require row < @source.rows.size and position < @source.columns.size
   claim result == @rank_of(position, @source.rows[row][position])
 
-  @ranked[position].ranks[row]
+  @features.ranked[position].ranks[row]
 }
 
 // Returns the size of each column's step, if it has one.
@@ -321,12 +295,12 @@ internal fn Model.donate(
 ) -> Bool {
   spec given = rounded(@gift(donor, position, old row), step)
   proved require donor < @source.rows.size and @has_tree(position)
-  proved require tables.is_row_of(@source.columns, row) and row_ranks.size == 2 * row.size
+  proved require tables.is_row_of(@source.columns, row) and @has_room(row_ranks)
   claim result == @can_take(position, old row, given)
   claim result or @is_declared(position) or step is not none
   claim if result { identical(row, (old row).with_item_at(position, given)) }
   claim if result { @is_ranked(position, row, row_ranks) }
-  claim keeps_other_ranks(old row_ranks, row_ranks, position, @plans.size)
+  claim @keeps_other_ranks(position, old row_ranks, row_ranks)
 
   // A donor's own value has the donor's rank, which saves searching the scale.
   if @plans[position] is :undeclared and step is none {
@@ -336,15 +310,7 @@ internal fn Model.donate(
   }
 
   value = @donation(donor, position, step, row)
-  row_ranks[position] = @ranked[position].scale.rank(value) else return false
-
-  // The row's own gap differs from the donor's if the sum was rounded.
-  if @plans[position] is :gap(base) {
-    gap_at = @plans.size + position
-    gap = decimals.gap(row[base].as_number(), value.as_number())
-    row_ranks[gap_at] = @ranked[gap_at].scale.rank(:number(gap)) else return false
-  }
-
+  if not @features.rank_cell(position, value, row, edit row_ranks) { return false }
   row[position] = value
   true
 }
@@ -359,7 +325,7 @@ internal fn Model.compute(
   edit row_ranks: List<Size>,
 ) -> Bool {
   proved require position < @plans.size and not @has_tree(position)
-  proved require tables.is_row_of(@source.columns, row) and row_ranks.size == 2 * row.size
+  proved require tables.is_row_of(@source.columns, row) and @has_room(row_ranks)
   claim if result {
     row.size == (old row).size
       and identical(row, (old row).with_item_at(position, row[position]))
@@ -372,11 +338,11 @@ internal fn Model.compute(
     }
   }
 
-  claim keeps_other_ranks(old row_ranks, row_ranks, position, @plans.size)
+  claim @keeps_other_ranks(position, old row_ranks, row_ranks)
 
   :computed(inputs, _) = @plans[position] else panic("the column is computed")
   value = round_to(@plans[position].call(inputs.map(input => copy row[input])), step)
-  row_ranks[position] = @ranked[position].scale.rank(value) else return false
+  if not @features.rank_cell(position, value, row, edit row_ranks) { return false }
   row[position] = value
   true
 }

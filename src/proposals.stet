@@ -178,10 +178,10 @@ pub fn Proposer.propose(self, edit rng: Rng) -> Proposal {
 
   // The first source row only gives this its shape. Every value is replaced before it's read.
   var row = copy source.rows[0]
-  var row_ranks = List.filled(2 * row.size, Size(0))
+  var row_ranks = @model.blank_ranks()
   for turn, position in @model.order {
     // Every column so far has a value that the columns before it lead to.
-    invariant @model.can_begin(row, turn, @steps) and row_ranks.size == 2 * row.size
+    invariant @model.can_begin(row, turn, @steps) and @model.has_room(row_ranks)
 
     // The trees are asked about the row's own values and gaps.
     invariant every earlier in @model.order[..turn] { @model.is_ranked(earlier, row, row_ranks) }
@@ -209,7 +209,7 @@ pub fn Proposer.propose(self, edit rng: Rng) -> Proposal {
     donors = @model.donors(position, row_ranks)
     for tried in 1..=donors_per_cell {
       invariant donors == @model.matching_leaf(position, row)
-      invariant @model.can_begin(row, turn, @steps) and row_ranks.size == 2 * row.size
+      invariant @model.can_begin(row, turn, @steps) and @model.has_room(row_ranks)
       invariant meets_testable(@rules, @model, row, turn)
 
       donor = rng.choice(donors) else panic("no leaf is empty")
