@@ -2,6 +2,7 @@
 
 import parallel
 import random { Rng }
+import ./judges { Judge }
 import ./models { Model }
 import ./proposals { Proposer }
 import ./row_sets { RowSet }
@@ -87,7 +88,7 @@ pub spec fn Objection.is_true_of(
 pub spec fn Objection.can_arise(self, model: Model, rules: [Rule], options: DrawOptions) -> Bool {
   match self {
     :broke_rule(index) =>
-      index < rules.size and proposals.can_break(model, rules[index], options.steps)
+      index < rules.size and judges.can_break(model, rules[index], options.steps)
     :copied_source => any row: List<Value> {
       model.can_give_with(row, options.steps) and @is_true_of(row, model.source, rules, options)
     }
@@ -123,7 +124,7 @@ pub fn draw_rows(
     succeeds == steps.are_acceptable(options.steps, model.source.columns)
   }
 
-  claim never uses Rule.accepts except [Proposer.passes]
+  claim never uses Rule.accepts except [Judge.passes]
   claim if succeeds { result.0.columns == model.source.columns }
   claim if succeeds {
     every row in result.0.rows { may_return(row, model, rules, options) }
@@ -144,7 +145,8 @@ pub fn draw_rows(
   steps.validate(options.steps, model.source)
 
   banned = RowSet.new(if options.ban_copies { model.source.rows } else { [] })
-  (rows, tally) = collect_rows(Proposer.new(model, rules, options.steps), banned, count, options)
+  proposer = Proposer.new(Judge.new(model, rules, options.steps))
+  (rows, tally) = collect_rows(proposer, banned, count, options)
   missing = count - rows.size
   shortfall = tally.map(counts => Shortfall {
     requested: count,
@@ -163,11 +165,16 @@ fn collect_rows(
   count: Size,
   options: DrawOptions,
 ) -> (List<List<Value>>, Tally?) {
-  proved require is_the_ban(banned, proposer.model.source, options)
-  proved require identical(proposer.steps, options.steps)
+  proved require is_the_ban(banned, proposer.judge.model.source, options)
+  proved require identical(proposer.judge.steps, options.steps)
   claim result.0.size <= count and (result.1 is none) == (result.0.size == count)
-  claim every row in result.0 { may_return(row, proposer.model, proposer.rules, options) }
-  claim if result.1 is some(tally) { tally.is_sound(proposer.model, proposer.rules, options) }
+  claim every row in result.0 {
+    may_return(row, proposer.judge.model, proposer.judge.rules, options)
+  }
+
+  claim if result.1 is some(tally) {
+    tally.is_sound(proposer.judge.model, proposer.judge.rules, options)
+  }
 
   // What's drawn at an index depends neither on the count nor on the batches.
   claim every index, row in result.0 {
@@ -206,9 +213,9 @@ type Search = found(List<Value>) | gave_up(Tally)
 type Try = passed(List<Value>) | rejected(Objection) | bad_value(column: Text)
 
 fn draw_row(proposer: Proposer, banned: RowSet, options: DrawOptions, index: Int) -> Search {
-  proved require is_the_ban(banned, proposer.model.source, options)
-  proved require identical(proposer.steps, options.steps)
-  claim result.is_sound(proposer.model, proposer.rules, options)
+  proved require is_the_ban(banned, proposer.judge.model.source, options)
+  proved require identical(proposer.judge.steps, options.steps)
+  claim result.is_sound(proposer.judge.model, proposer.judge.rules, options)
 
   // It gives up only after that many real tries, of which none passed.
   claim if result is :gave_up(_) {
@@ -238,11 +245,12 @@ fn draw_row(proposer: Proposer, banned: RowSet, options: DrawOptions, index: Int
     invariant objections.values().sum() + bad_values.values().sum() == tried
     invariant every try_row returned outcome { outcome is not :passed(_) }
     invariant every objection, tries in objections {
-      0 < tries <= tried and objection.can_arise(proposer.model, proposer.rules, options)
+      0 < tries <= tried
+        and objection.can_arise(proposer.judge.model, proposer.judge.rules, options)
     }
 
     invariant every column, tries in bad_values {
-      0 < tries <= tried and proposer.model.can_offer_bad_value_with(column, options.steps)
+      0 < tries <= tried and proposer.judge.model.can_offer_bad_value_with(column, options.steps)
     }
 
     invariant every objection: Objection {
@@ -266,12 +274,12 @@ fn draw_row(proposer: Proposer, banned: RowSet, options: DrawOptions, index: Int
 }
 
 fn try_row(proposer: Proposer, banned: RowSet, options: DrawOptions, edit rng: Rng) -> Try {
-  proved require is_the_ban(banned, proposer.model.source, options)
-  proved require identical(proposer.steps, options.steps)
+  proved require is_the_ban(banned, proposer.judge.model.source, options)
+  proved require identical(proposer.judge.steps, options.steps)
   claim match result {
-    :passed(row) => may_return(row, proposer.model, proposer.rules, options)
-    :rejected(objection) => objection.can_arise(proposer.model, proposer.rules, options)
-    :bad_value(column) => proposer.model.can_offer_bad_value_with(column, options.steps)
+    :passed(row) => may_return(row, proposer.judge.model, proposer.judge.rules, options)
+    :rejected(objection) => objection.can_arise(proposer.judge.model, proposer.judge.rules, options)
+    :bad_value(column) => proposer.judge.model.can_offer_bad_value_with(column, options.steps)
   }
 
   match take proposer.propose(edit rng) {
@@ -280,7 +288,7 @@ fn try_row(proposer: Proposer, banned: RowSet, options: DrawOptions, edit rng: R
       :rejected(objection)
     }
     :stopped_by_rule(index) => :rejected(:broke_rule(index))
-    :stopped_by_value(position) => :bad_value(proposer.model.source.columns[position].name)
+    :stopped_by_value(position) => :bad_value(proposer.judge.model.source.columns[position].name)
   }
 }
 
@@ -291,15 +299,15 @@ fn objection_to(
   banned: RowSet,
   options: DrawOptions,
 ) -> Objection? {
-  spec source = proposer.model.source
-  spec rules = proposer.rules
+  spec source = proposer.judge.model.source
+  spec rules = proposer.judge.rules
   proved require is_the_ban(banned, source, options)
-  proved require proposer.model.is_rounded_row(row, proposer.steps)
+  proved require proposer.judge.model.is_rounded_row(row, proposer.judge.steps)
   claim (result is none) == is_acceptable(row, source, rules, options)
   claim if result is some(objection) { objection.is_true_of(row, source, rules, options) }
 
-  for index in 0..proposer.rules.size {
-    if not proposer.passes(index, row) { return :broke_rule(index) }
+  for index in 0..proposer.judge.rules.size {
+    if not proposer.judge.passes(index, row) { return :broke_rule(index) }
   }
 
   proof row_sets.agrees_with_search(banned, if options.ban_copies { source.rows } else { [] }, row)
