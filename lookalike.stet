@@ -9,10 +9,12 @@ import ./src/comparisons
 import ./src/csv_tables
 import ./src/declarations
 import ./src/distributions
+import ./src/draw_options
 import ./src/drawing
 import ./src/models
 import ./src/relationships
 import ./src/rules
+import ./src/shortfalls
 import ./src/steps
 import ./src/tables
 import ./src/trees
@@ -40,10 +42,10 @@ pub type RuleError = rules.RuleError
 pub type Step = steps.Step
 pub type StepError = steps.StepError
 
-pub type DrawOptions = drawing.DrawOptions
-pub type Tries = drawing.Tries
-pub type Shortfall = drawing.Shortfall
-pub type Objection = drawing.Objection
+pub type DrawOptions = draw_options.DrawOptions
+pub type Tries = draw_options.Tries
+pub type Shortfall = shortfalls.Shortfall
+pub type Objection = shortfalls.Objection
 
 pub type Comparison = comparisons.Comparison
 pub type ColumnComparison = distributions.ColumnComparison
@@ -138,7 +140,7 @@ pub fn draw(
   claim if fails Shortfall(shortfall) {
     shortfall.requested == count
       and 0 < shortfall.missing <= count
-      and drawing.explains_giving_up(
+      and shortfalls.explains_giving_up(
         shortfall.objections, shortfall.bad_values, model, rules, options,
       )
   }
@@ -196,7 +198,7 @@ pub fn draw_up_to(
   }
 
   claim if succeeds and result.shortfall is some(shortfall) {
-    drawing.explains_giving_up(shortfall.objections, shortfall.bad_values, model, rules, options)
+    shortfalls.explains_giving_up(shortfall.objections, shortfall.bad_values, model, rules, options)
   }
 
   // With nothing declared or rounded, it's never short unless the trees can give a row that has to

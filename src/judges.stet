@@ -1,10 +1,12 @@
-// Decides which rules may be tried on what. A rule is only given rounded numbers, and values that
-// pass each earlier rule that it covers, which is one whose every column it names.
+// Judges rows for one draw, and decides which rules may be tried on what. A rule is only given
+// rounded numbers, and values that pass each earlier rule whose every column it names.
 
 part judge_meanings, judge_proofs
 
 import parallel
+import ./draw_options { DrawOptions }
 import ./models { Model }
+import ./row_sets { RowSet }
 import ./rules { Lookup, Rule }
 import ./steps { Step }
 import ./tables { Column, Value }
@@ -12,12 +14,13 @@ import ./tables { Column, Value }
 pub type Judge {
   pub readonly model: read Model,
   pub readonly rules: [Rule],
-  pub readonly steps: [Step],
+  pub readonly options: read DrawOptions,
   // There's one for each rule.
   prepared: List<Prepared>,
   // There's one for each column.
   checkpoints: List<Checkpoint>,
   donor_rows: DonorRows,
+  banned: RowSet,
 }
   claim every rule in @rules { rule.suits(@model.source.columns) }
   claim @prepared.size == @rules.size and every index, own in @prepared {
@@ -36,7 +39,8 @@ pub type Judge {
     }
   }
 
-  claim @donor_rows.are_for(@model, @rules, @steps)
+  claim @donor_rows.are_for(@model, @rules, @options.steps)
+  claim @banned.is_made_of(if @options.ban_copies { @model.source.rows } else { [] })
 
 // What's worked out once about a rule. `named` has the positions of the columns that it names.
 data Prepared { lookup: Lookup, named: Set<Size> }
@@ -52,7 +56,7 @@ data Checkpoint {
 // The source's rows as the rules have to see them. A row is none if it's too large to round.
 type DonorRows = as_they_are | rounded(List<List<Value>?>)
 
-pub fn Judge.new(model: Model, rules: [Rule], steps: [Step]) -> Judge {
+pub fn Judge.new(model: Model, rules: [Rule], options: DrawOptions) -> Judge {
   proved require every rule in rules { rule.suits(model.source.columns) }
 
   prepared = rules.map(rule => prepare(rule, model))
@@ -62,14 +66,9 @@ pub fn Judge.new(model: Model, rules: [Rule], steps: [Step]) -> Judge {
     Checkpoint { due, consulted: rules_within(prepared, due) }
   })
 
-  Judge {
-    model,
-    rules,
-    steps,
-    prepared,
-    checkpoints,
-    donor_rows: DonorRows.new(model, rules, steps),
-  }
+  donor_rows = DonorRows.new(model, rules, options.steps)
+  banned = RowSet.new(if options.ban_copies { model.source.rows } else { [] })
+  Judge { model, rules, options, prepared, checkpoints, donor_rows, banned }
 }
 
 fn prepare(rule: Rule, model: Model) -> Prepared {
@@ -127,7 +126,7 @@ fn DonorRows.new(model: Model, rules: [Rule], steps: [Step]) -> DonorRows {
 // where to say what a rule may be given.
 pub fn Judge.passes(self, index: Size, row: [Value]) -> Bool {
   proved require index < @rules.size and tables.is_row_of(@model.source.columns, row)
-  proved require is_rounded_for(@rules[index], @model, row, @steps)
+  proved require is_rounded_for(@rules[index], @model, row, @options.steps)
   proved require every earlier in @rules[..index] {
     if @rules[index].covers(earlier, @model.source.columns) {
       earlier.is_met_by(@model.source.columns, row)
@@ -139,11 +138,28 @@ pub fn Judge.passes(self, index: Size, row: [Value]) -> Bool {
   @rules[index].accepts(@prepared[index].lookup, @model.source, row)
 }
 
+// Whether copies are banned, and the row is one.
+pub fn Judge.bans(self, row: [Value]) -> Bool {
+  spec source = @model.source
+  proved require tables.is_row_of(source.columns, row)
+  claim result == (@options.ban_copies and any own in source.rows { tables.are_equal(row, own) })
+
+  proof row_sets.agrees_with_search(
+    @banned,
+    if @options.ban_copies { source.rows } else { [] },
+    row,
+  )
+  @banned.has(row)
+}
+
 // Returns the first rule that's due at this turn's column, and that the row breaks.
 pub fn Judge.broken_rule(self, turn: Size, row: [Value]) -> Size? {
   spec columns = @model.source.columns
   proved require turn < @model.order.size and tables.is_row_of(columns, row)
-  proved require every done in 0..=turn { @model.is_rounded(@model.order[done], row, @steps) }
+  proved require every done in 0..=turn {
+    @model.is_rounded(@model.order[done], row, @options.steps)
+  }
+
   proved require meets_testable(@rules, @model, row, turn)
   claim if result is some(index) {
     index < @rules.size
@@ -180,7 +196,7 @@ pub fn Judge.rules_out(self, donor: Size, position: Size) -> Bool {
 fn Judge.breaks_rule_on(self, position: Size, own: [Value]) -> Bool {
   spec columns = @model.source.columns
   proved require position < columns.size and tables.is_row_of(columns, own)
-  proved require every rule in @rules { is_rounded_for(rule, @model, own, @steps) }
+  proved require every rule in @rules { is_rounded_for(rule, @model, own, @options.steps) }
 
   consulted = @checkpoints[position].consulted
   var broken_earlier = List<Size>()
