@@ -283,48 +283,27 @@ fn Model.donation(self, donor: Size, position: Size, step: F64?, row: [Value]) -
   round_to(:number(end), step)
 }
 
-// Gives a row the donor's value for this column, or else its gap, rounded to any step, and updates
-// the row's ranks. Returns false if that leads to a number that isn't finite.
-internal fn Model.donate(
-  self,
-  donor: Size,
-  position: Size,
-  step: F64?,
-  edit row: List<Value>,
-  edit row_ranks: List<Size>,
-) -> Bool {
-  spec given = rounded(@gift(donor, position, old row), step)
-  proved require donor < @source.rows.size and @has_tree(position)
-  proved require tables.is_row_of(@source.columns, row) and @has_room(row_ranks)
-  claim result == @can_take(position, old row, given)
-  claim result or @is_declared(position) or step is not none
-  claim if result { identical(row, (old row).with_item_at(position, given)) }
-  claim if result { @is_ranked(position, row, row_ranks) }
-  claim @keeps_other_ranks(position, old row_ranks, row_ranks)
+// Returns what the user's function gives for this column, rounded to any step.
+fn Model.computation(self, position: Size, step: F64?, row: [Value]) -> Value {
+  proved require position < @plans.size and not @has_tree(position) and row.size == @plans.size
+  claim @offers(position, row, result, step)
 
-  // A donor's own value has the donor's rank, which saves searching the scale.
-  if @plans[position] is :undeclared and step is none {
-    row[position] = @source.rows[donor][position]
-    row_ranks[position] = @rank(donor, position)
-    return true
-  }
-
-  value = @donation(donor, position, step, row)
-  if not @features.rank_cell(position, value, row, edit row_ranks) { return false }
-  row[position] = value
-  true
+  :computed(inputs, _) = @plans[position] else panic("the column is computed")
+  round_to(@plans[position].call(inputs.map(input => copy row[input])), step)
 }
 
-// Gives a row what the user's function returns for this column, rounded to any step, and updates
-// the row's ranks. Returns false if the column can't hold that.
-internal fn Model.compute(
+// Gives a row its value for this column, and updates the row's ranks. There's a donor unless the
+// column is computed. Returns false if the column can't take the value.
+internal fn Model.fill(
   self,
   position: Size,
+  donor: Size?,
   step: F64?,
   edit row: List<Value>,
   edit row_ranks: List<Size>,
 ) -> Bool {
-  proved require position < @plans.size and not @has_tree(position)
+  proved require position < @plans.size and (donor is not none) == @has_tree(position)
+  proved require if donor is some(own) { @matching_leaf(position, row).has(own) }
   proved require tables.is_row_of(@source.columns, row) and @has_room(row_ranks)
   claim if result {
     row.size == (old row).size
@@ -333,15 +312,31 @@ internal fn Model.compute(
       and @can_take(position, old row, row[position])
       and @is_ranked(position, row, row_ranks)
   } else {
-    any value: Value {
+    (@is_declared(position) or step is not none) and any value: Value {
       @offers(position, old row, value, step) and not @can_take(position, old row, value)
     }
   }
 
+  claim if donor is some(own) {
+    spec given = rounded(@gift(own, position, old row), step)
+    result == @can_take(position, old row, given)
+      and (not result or identical(row[position], given))
+  }
+
   claim @keeps_other_ranks(position, old row_ranks, row_ranks)
 
-  :computed(inputs, _) = @plans[position] else panic("the column is computed")
-  value = round_to(@plans[position].call(inputs.map(input => copy row[input])), step)
+  // A donor's own value has the donor's rank, which saves searching for it.
+  if donor is some(own) and @plans[position] is :undeclared and step is none {
+    row[position] = @source.rows[own][position]
+    row_ranks[position] = @rank(own, position)
+    return true
+  }
+
+  value = match donor {
+    some(own) => @donation(own, position, step, row)
+    none => @computation(position, step, row)
+  }
+
   if not @features.rank_cell(position, value, row, edit row_ranks) { return false }
   row[position] = value
   true
