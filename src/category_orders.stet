@@ -6,28 +6,12 @@ part of splits
 // More rounds tell sparser groups apart, but each takes another pass.
 const rounds = 6
 
-// Returns the groups' points, with the groups in that order. Each has the points of one category.
-fn line_up(groups: [[Point]], measure: Measure, values: [Size], class_count: Size) -> List<Point> {
-  proved require are_groups(groups) and are_indexed(groups, values)
-  proved require measure == :means or every class in values { class < class_count }
+// Returns the groups' points, with the groups in this order. Each has the points of one category.
+fn line_up(groups: [[Point]], order: [Int]) -> List<Point> {
+  proved require are_groups(groups) and is_permutation(order, range_list(0, groups.size))
   claim is_permutation(result, groups.flat_map(group => group)) and is_grouped(result)
   claim never panics
 
-  keys = match measure {
-    :means =>
-      groups.map(group => (Size(0), group.sum(point => F64(values[point.index])) / F64(group.size)))
-    :classes => keys_by_classes(groups, values, class_count)
-  }
-
-  var keyed = List.filled_by(groups.size, at => (keys[at], at))
-  spec unsorted = keyed
-
-  // The sorts are stable, and two by numbers are much faster than one by a pair.
-  keyed.sort_by(pair => pair.0.1)
-  keyed.sort_by_int(pair => pair.0.0)
-  order = keyed.map(pair => pair.1)
-  prove identical(unsorted.map(pair => pair.1), range_list(0, groups.size))
-  proof permutation_map(keyed, unsorted, pair => pair.1)
   proof joining_is_a_permutation(groups, order)
   proof permutation_distinct(order, range_list(0, groups.size), at => at)
 
@@ -44,6 +28,51 @@ fn line_up(groups: [[Point]], measure: Measure, values: [Size], class_count: Siz
   points
 }
 
+// Whether no group is empty, and each of their points is of one of this many rows.
+spec fn are_indexed(groups: [[Point]], row_count: Int) -> Bool {
+  every group in groups {
+    group.size > 0 and every point in group { point.index < row_count }
+  }
+}
+
+fn order_by_means(groups: [[Point]], ranks: [Size]) -> List<Int> {
+  proved require are_indexed(groups, ranks.size)
+  claim is_permutation(result, range_list(0, groups.size))
+  claim never panics
+
+  order_by(groups.map(group => group.sum(point => F64(ranks[point.index])) / F64(group.size)))
+}
+
+// Puts groups with the same classes together. A mean can't do that, since the classes on both sides
+// of another have the same mean as it does.
+fn order_by_classes(groups: [[Point]], classes: [Size], class_count: Size) -> List<Int> {
+  proved require are_indexed(groups, classes.size)
+    and every class in classes { class < class_count }
+  claim is_permutation(result, range_list(0, groups.size))
+  claim never panics
+
+  cells = cells_of(groups, classes, class_count)
+  islands = islands_of(cells, groups.size, class_count)
+  var order = order_by(scores_of(cells, groups.size, class_count))
+
+  // The sort is stable, so each island's groups stay in the order of their scores.
+  order.sort_by_int(group => islands[group])
+  order
+}
+
+// Returns the keys' indexes, with the lowest key's first.
+fn order_by(keys: [F64]) -> List<Int> {
+  claim is_permutation(result, range_list(0, keys.size))
+  claim never panics
+
+  var keyed = List.filled_by(keys.size, at => (keys[at], at))
+  spec unsorted = keyed
+  keyed.sort_by(pair => pair.0)
+  prove identical(unsorted.map(pair => pair.1), range_list(0, keys.size))
+  proof permutation_map(keyed, unsorted, pair => pair.1)
+  keyed.map(pair => pair.1)
+}
+
 // How many of a group's points have a class.
 data Cell { group: Size, class: Size, count: F64 }
 
@@ -51,29 +80,10 @@ spec fn are_within(cells: [Cell], group_count: Int, class_count: Int) -> Bool {
   every cell in cells { cell.group < group_count and cell.class < class_count }
 }
 
-// Whether no group is empty, and there's a value for each of their points.
-spec fn are_indexed(groups: [[Point]], values: [Size]) -> Bool {
-  every group in groups {
-    group.size > 0 and every point in group { point.index < values.size }
-  }
-}
-
-// Returns a key for each group, which sorts those with the same classes together. A mean can't do
-// that, since the classes on both sides of another have the same mean as it does.
-fn keys_by_classes(groups: [[Point]], classes: [Size], class_count: Size) -> List<(Size, F64)> {
-  proved require are_indexed(groups, classes) and every class in classes { class < class_count }
-  claim result.size == groups.size
-  claim never panics
-
-  cells = cells_of(groups, classes, class_count)
-  islands = islands_of(cells, groups.size, class_count)
-  scores = scores_of(cells, groups.size, class_count)
-  List.filled_by(groups.size, group => (islands[group], scores[group]))
-}
-
 // Leaves out the empty cells, and keeps each group's together.
 fn cells_of(groups: [[Point]], classes: [Size], class_count: Size) -> List<Cell> {
-  proved require are_indexed(groups, classes) and every class in classes { class < class_count }
+  proved require are_indexed(groups, classes.size)
+    and every class in classes { class < class_count }
   claim are_within(result, groups.size, class_count)
   claim never panics
 

@@ -74,7 +74,8 @@ pub fn as_likelihood(gain: F64, error: F64, row_count: Size) -> F64 {
 
 // Allows for what a cut gains by chance when it's judged by bands and not by means, which is more
 // if it was free to order many categories.
-pub fn allowance(band_count: Size, category_count: Size) -> F64 {
+pub fn allowance(band_count: Size, category_count: Size?) -> F64 {
   spare_bands = F64(band_count) - 1.0
-  spare_bands + (spare_bands * (F64(category_count) - 1.0)).sqrt()
+  categories = category_count else return spare_bands
+  spare_bands + (spare_bands * (F64(categories) - 1.0)).sqrt()
 }

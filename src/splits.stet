@@ -1,10 +1,11 @@
 // Finds the question about an earlier column that best divides some of the source's rows.
 
-part category_orders, split_proofs
+part category_orders, split_measures, split_proofs
 
-import ./classes
+import ./classes { Classes }
 import ./purity { Scorer }
 import ./ranks { RankedColumn }
+import ./tables { Kind }
 
 // Both cases are in terms of ranks, and not values.
 pub type Question = at_most(Size) | among(Set<Size>)
@@ -25,41 +26,11 @@ pub spec fn Split.follows_answers(self, ranks: [Size]) -> Bool {
     and every row in @no { row < ranks.size and not @question.is_true_of(ranks[row]) }
 }
 
-// A cut is judged by how far apart it sets its sides' mean ranks, or their classes.
-type Measure = means | classes
-
 // A row, by its index among those being split, with its rank in the column that's asked about.
 data Point { index: Size, asked: Size }
 
-// Whether there's a point for each row, with equal ranks together and numbers in order.
-spec fn is_lined_up(points: [Point], asked: RankedColumn, rows: [Size]) -> Bool {
-  are_points_of(points, asked.ranks, rows) and match asked.kind {
-    :number => is_ascending(points)
-    :category => is_grouped(points)
-  }
-}
-
-spec fn are_points_of(points: [Point], ranks: [Size], rows: [Size]) -> Bool {
-  is_permutation(points.map(point => row_of(point, rows)), rows) and every point in points {
-    point.index < rows.size
-      and rows[point.index] < ranks.size
-      and point.asked == ranks[rows[point.index]]
-  }
-}
-
-spec fn row_of(point: Point, rows: [Size]) -> Size { rows.get(point.index) else 0 }
-
-spec fn is_ascending(points: [Point]) -> Bool { points.sorted((a, b) => a.asked < b.asked) }
-
-spec fn is_grouped(points: [Point]) -> Bool {
-  every last in 0..points.size {
-    every first in 0..last {
-      if points[first].asked == points[last].asked {
-        every between in first..last { points[between].asked == points[last].asked }
-      }
-    }
-  }
-}
+// A place to divide a column's points, which is just before the one at `at`.
+data Cut { column: Size, points: List<Point>, at: Size, merit: F64 }
 
 // Returns none if the rows already agree on the target, or no cut leaves enough on both sides.
 //
@@ -89,51 +60,27 @@ pub fn best_split(
   targets = rows.map(row => columns[target].ranks[row])
   if rows.size / 2 < min_leaf or targets.all(rank => rank == targets[0]) { return none }
 
-  kind = columns[target].kind
-  (classed, error) = (classes.classify(kind, targets), purity.squared_error(targets))
-
-  // Means show a slight trend best, but can't see a group that lies on both sides of another.
-  measures: List<Measure> = if kind == :number { [:means, :classes] } else { [:classes] }
-
-  var best: Split? = none, best_merit = -F64.infinity()
+  measures = measures_for(columns[target].kind, targets)
+  var best: Cut? = none
   for column in earlier {
-    invariant if best is some(split) { is_sound(split, columns, earlier, rows, min_leaf) }
+    invariant if best is some(cut) {
+      earlier.has(cut.column) and cut.is_sound(columns, rows, min_leaf)
+    }
 
-    asked = columns[column]
-    sorted = sorted_points(asked, rows)
-
-    // Numbers are already in the order to cut them in, so only categories are grouped.
-    groups = if asked.kind == :category { sorted.chunks_by(point => point.asked) } else { [] }
-    proof runs_are_groups(sorted)
+    sorted = sorted_points(columns[column], rows)
     for measure in measures {
-      invariant if best is some(split) { is_sound(split, columns, earlier, rows, min_leaf) }
-
-      values = if measure == :means { targets[..] } else { classed.of_rows[..] }
-      lined_up = line_up(groups, measure, values, classed.count)
-      points = if asked.kind == :category { lined_up[..] } else { sorted[..] }
-      proof permutation_map(points, sorted, point => row_of(point, rows))
-      prove is_lined_up(points, asked, rows) and points.size == rows.size
-      in_order = points.map(point => values[point.index])
-      gains = match measure {
-        :means => purity.gains_by_means(in_order)
-        :classes => scorer.gains_by_classes(in_order, classed.count)
+      invariant if best is some(cut) {
+        earlier.has(cut.column) and cut.is_sound(columns, rows, min_leaf)
       }
 
-      at = best_cut(points, gains, min_leaf) else continue
-      merit = match measure {
-        :means => purity.as_likelihood(gains[at], error, rows.size)
-        :classes if kind == :number =>
-          gains[at] - purity.allowance(classed.count, max(groups.size, 1))
-        :classes => gains[at]
-      }
-
-      if merit <= best_merit { continue }
-      best_merit = merit
-      best = split_at(columns, column, points, at, rows)
+      cut = best_cut(column, columns[column].kind, sorted, measure, min_leaf, scorer) else continue
+      proof permutation_map(cut.points, sorted, point => row_of(point, rows))
+      if best is some(other) and cut.merit <= other.merit { continue }
+      best = cut
     }
   }
 
-  best
+  split_at(try best, columns, rows)
 }
 
 fn sorted_points(asked: RankedColumn, rows: [Size]) -> List<Point> {
@@ -151,23 +98,43 @@ fn sorted_points(asked: RankedColumn, rows: [Size]) -> List<Point> {
   points
 }
 
-spec fn is_sound(
-  split: Split,
-  columns: [RankedColumn],
-  earlier: [Size],
-  rows: [Size],
-  min_leaf: Int,
-) -> Bool {
-  earlier.has(split.column)
-    and split.column < columns.size
-    and split.follows_answers(columns[split.column].ranks)
-    and split.yes.size >= min_leaf
-    and split.no.size >= min_leaf
-    and is_permutation(split.yes + split.no, rows)
+// Returns the cut of one column that this measure likes best, if any leaves enough on both sides.
+fn best_cut(
+  column: Size,
+  kind: Kind,
+  sorted: [Point],
+  measure: Measure,
+  min_leaf: Size,
+  scorer: Scorer,
+) -> Cut? {
+  proved require is_ascending(sorted) and measure.has_rows(sorted.size)
+  proved require sorted.size <= scorer.row_count()
+    and every point in sorted { point.index < sorted.size }
+  claim never panics
+  claim if result is some(cut) {
+    cut.column == column
+      and is_permutation(cut.points, sorted)
+      and is_in_order(cut.points, kind)
+      and cut.is_allowed(min_leaf)
+  }
+
+  (points, category_count): (List<Point>, Size?) = match kind {
+    // Numbers are already in the order to cut them in.
+    :number => (copy sorted, none)
+    :category => {
+      groups = sorted.chunks_by(point => point.asked)
+      proof runs_are_groups(sorted)
+      (line_up(groups, measure.order_of(groups)), some(groups.size))
+    }
+  }
+
+  gains = measure.gains(points, scorer)
+  at = try best_place(points, gains, min_leaf)
+  Cut { column, points, at, merit: measure.merit(gains[at], category_count) }
 }
 
 // Returns where to cut. A tie goes to the more even cut, which keeps the tree shallow.
-fn best_cut(points: [Point], gains: [F64], min_leaf: Size) -> Size? {
+fn best_place(points: [Point], gains: [F64], min_leaf: Size) -> Size? {
   proved require gains.size == points.size
   claim if result is some(at) { min_leaf <= at <= points.size - min_leaf }
   claim if result is some(at) {
@@ -189,20 +156,14 @@ fn best_cut(points: [Point], gains: [F64], min_leaf: Size) -> Size? {
   best
 }
 
-fn split_at(
-  columns: [RankedColumn],
-  column: Size,
-  points: [Point],
-  at: Size,
-  rows: [Size],
-) -> Split {
-  proved require column < columns.size and is_lined_up(points, columns[column], rows)
-  proved require 0 < at < points.size and points[at - 1].asked != points[at].asked
-  claim result.column == column and result.follows_answers(columns[column].ranks)
-  claim min(result.yes.size, result.no.size) == min(at, points.size - at)
+fn split_at(cut: Cut, columns: [RankedColumn], rows: [Size]) -> Split {
+  proved require cut.is_sound(columns, rows, 0)
+  claim result.column == cut.column and result.follows_answers(columns[cut.column].ranks)
+  claim min(result.yes.size, result.no.size) == min(cut.at, cut.points.size - cut.at)
   claim is_permutation(result.yes + result.no, rows)
   claim never panics
 
+  Cut { column, points, at, .. } = cut
   (before, after) = (rows_of(points[..at], rows), rows_of(points[at..], rows))
   prove identical(before + after, points.map(point => row_of(point, rows)))
   match columns[column].kind {
