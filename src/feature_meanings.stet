@@ -67,7 +67,7 @@ pub spec fn Features.is_among(self, index: Int, positions: [Size]) -> Bool {
 
 // Whether the row has a cell for each column, and any gap of this column is between two of numbers.
 pub spec fn Features.can_read(self, position: Int, row: [Value]) -> Bool {
-  row.size == @column_count() and every index, feature in @all {
+  row.size == @column_count() and every feature in @all {
     if feature is :gaps(column, base) and column == position {
       base != column
         and row.get(base) is some(:number(_))

@@ -102,13 +102,6 @@ pub spec fn Model.can_take(self, position: Int, row: [Value], value: Value) -> B
     }
 }
 
-// Whether the row's value at this position comes from a source row in the leaf that matches it.
-pub spec fn Model.has_donor(self, position: Int, row: [Value]) -> Bool {
-  0 <= position < row.size and any donor in @matching_leaf(position, row) {
-    identical(@gift(donor, position, row), row[position])
-  }
-}
-
 pub spec fn Model.is_filled(self, position: Int, row: [Value], steps: [Step]) -> Bool {
   0 <= position < row.size
     and @offers(position, row, row[position], @step_at(position, steps))
@@ -149,11 +142,6 @@ pub spec fn Model.can_offer_bad_value_with(self, column: Str, steps: [Step]) -> 
         }
       }
   }
-}
-
-// The same, for a draw with no steps.
-pub spec fn Model.can_offer_bad_value(self, column: Str) -> Bool {
-  @can_offer_bad_value_with(column, [])
 }
 
 pub spec fn Model.leaf_for_ranks(self, position: Int, row_ranks: [Size]) -> [Size] {

@@ -35,7 +35,7 @@ pub type Model {
       and if grown is some(tree) {
         tree.min_leaf == @min_leaf
           and tree.sorts(@features.ranked, @source.rows.size)
-          and tree.asks_below(@features.ranked.size)
+          and tree.asks_only(asked => asked < @features.ranked.size)
       }
   }
 
@@ -43,9 +43,7 @@ pub type Model {
   claim every turn, position in @order {
     position < @trees.size
       and if @trees[position] is some(tree) {
-        every asked: Size {
-          not tree.asks_about(asked) or @features.is_among(asked, @order[..turn])
-        }
+        tree.asks_only(asked => @features.is_among(asked, @order[..turn]))
       }
   }
 

@@ -1,4 +1,5 @@
-// A gap or a computed column can give a number that the source lacks. This finds its stand-in.
+// A gap, a computed column or a step can give a number that the source lacks. This finds its
+// stand-in.
 
 pub spec fn is_ascending(numbers: [F64]) -> Bool {
   every j, later in numbers {

@@ -107,9 +107,6 @@ pub proof fn leaf_is_sound(tree: Tree, columns: [RankedColumn], row_count: Int, 
 }
 
 pub proof fn other_ranks_are_ignored(tree: Tree, a: [Size], b: [Size]) {
-  require every column: Size {
-    not tree.asks_about(column) or a.get(column) == b.get(column)
-  }
-
+  require tree.asks_only(column => a.get(column) == b.get(column))
   claim tree.leaf_for(a) == tree.leaf_for(b)
 }

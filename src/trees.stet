@@ -35,20 +35,10 @@ pub type Tree { nodes: List<Node>, pub readonly min_leaf: LeafSize }
 // The source rows in the leaf that a row with these ranks is led to.
 pub spec fn Tree.leaf_for(self, ranks: [Size]) -> [Size] { rows_at(@nodes, walk(@nodes, 0, ranks)) }
 
-// Whether every question is about one of these columns.
-pub spec fn Tree.asks_only(self, columns: [Size]) -> Bool {
+// Whether every question is about a column that it may ask about.
+pub spec fn Tree.asks_only(self, may_ask: fn(Size) -> Bool) -> Bool {
   every node in @nodes {
-    if node is :branch(column, _, _, _) { columns.has(column) }
-  }
-}
-
-pub spec fn Tree.asks_about(self, column: Int) -> Bool {
-  any node in @nodes { node is :branch(asked, _, _, _) and asked == column }
-}
-
-pub spec fn Tree.asks_below(self, column_count: Int) -> Bool {
-  every node in @nodes {
-    if node is :branch(column, _, _, _) { column < column_count }
+    if node is :branch(column, _, _, _) { may_ask(column) }
   }
 }
 
@@ -92,7 +82,8 @@ pub fn grow(columns: [RankedColumn], earlier: [Size], target: Size, limits: Tree
   proved require columns[target].has_rows(columns[target].ranks.size)
   proved require every column in earlier { columns[column].has_rows(columns[target].ranks.size) }
   claim result.min_leaf == limits.min_leaf
-  claim result.asks_only(earlier) and result.sorts(columns, columns[target].ranks.size)
+  claim result.asks_only(column => earlier.has(column))
+    and result.sorts(columns, columns[target].ranks.size)
   claim never panics
 
   row_count = columns[target].ranks.size
@@ -104,7 +95,7 @@ pub fn grow(columns: [RankedColumn], earlier: [Size], target: Size, limits: Tree
 
   var level_start: Size = 0
   for _ in 0..limits.max_depth {
-    invariant tree.asks_only(earlier) and tree.sorts(columns, row_count)
+    invariant tree.asks_only(column => earlier.has(column)) and tree.sorts(columns, row_count)
 
     // The deepest level has only leaves so far.
     invariant every i in level_start..tree.nodes.size { tree.nodes[i] is :leaf(_) }
@@ -113,7 +104,7 @@ pub fn grow(columns: [RankedColumn], earlier: [Size], target: Size, limits: Tree
     if level_start == level_end { break }
 
     for at in level_start..level_end {
-      invariant tree.asks_only(earlier) and tree.sorts(columns, row_count)
+      invariant tree.asks_only(column => earlier.has(column)) and tree.sorts(columns, row_count)
       invariant every i in at..tree.nodes.size { tree.nodes[i] is :leaf(_) }
 
       :leaf(rows) = tree.nodes[at] else panic("the newest level has only leaves")
@@ -145,7 +136,7 @@ fn Tree.split_leaf(edit self, at: Size, take split: splits.Split) {
 // ranks of the earlier columns are read.
 pub fn Tree.matching_rows(self, ranks: [Size]) -> [Size] {
   from self
-  proved require @asks_below(ranks.size)
+  proved require @asks_only(column => column < ranks.size)
   claim result == @leaf_for(ranks)
   claim never panics
 
