@@ -1,14 +1,11 @@
+import /tests/samples { numbers, table_of }
+
 test "a comparison prints as two tables" {
-  columns = [
-    tables.Column { name: "room", kind: :category },
-    tables.Column { name: "price", kind: :number },
-  ]
+  names: List<Text> = ["room", "price"]
   single: List<tables.Value> = [:category("single"), :number(50.0)]
   suite: List<tables.Value> = [:category("suite"), :number(300.0)]
-  compared = compare(
-    Table.new(columns, [single, single, single, suite]),
-    Table.new(columns, [single, suite]),
-  )
+  compared =
+    compare(table_of(names, [single, single, single, suite]), table_of(names, [single, suite]))
   expect compared.map(comparison => "{comparison}") == """
     column  distance  source                  drawn
     room       0.250  75% single              50% single
@@ -20,9 +17,8 @@ test "a comparison prints as two tables" {
 }
 
 test "a gap is printed after the columns, with its column and its base" {
-  columns = ["start", "end"].map(name => tables.Column { name, kind: :number })
-  source = Table.new(columns, [[:number(0.1), :number(0.3)], [:number(19.9), :number(20.6)]])
-  drawn = Table.new(columns, [[:number(19.9), :number(20.1)]])
+  source = numbers(["start", "end"], [[0.1, 0.3], [19.9, 20.6]])
+  drawn = numbers(["start", "end"], [[19.9, 20.1]])
   expect compare(source, drawn, [:undeclared, :gap(0)]).map(comparison => "{comparison}") == """
     column       distance  source                   drawn
     start           0.500  0.1 to 19.9, mean 10.00  19.9 to 19.9, mean 19.90
@@ -35,8 +31,7 @@ test "a gap is printed after the columns, with its column and its base" {
 }
 
 test "the mean of tiny numbers keeps its digits" {
-  doses =
-    Table.new([tables.Column { name: "dose", kind: :number }], [[:number(0.001)], [:number(0.002)]])
+  doses = numbers(["dose"], [[0.001], [0.002]])
   expect compare(doses, doses) is some(comparison)
     and "{comparison}".ends_with("0.001 to 0.002, mean 0.00150")
 }

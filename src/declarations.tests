@@ -1,12 +1,14 @@
-import ./tables { Column }
+import /tests/samples { table_of }
 
 // The last row's start and end are too far apart for a gap.
 fn calls() -> Table {
-  numbers = ["start", "end", "total"].map(name => Column { name, kind: :number })
-  Table.new(numbers + [Column { name: "band", kind: :category }], [
-    [:number(0.0), :number(30.0), :number(1.0), :category("short")],
-    [:number(-1e308), :number(1e308), :number(2.0), :category("long")],
-  ])
+  table_of(
+    ["start", "end", "total", "band"],
+    [
+      [:number(0.0), :number(30.0), :number(1.0), :category("short")],
+      [:number(-1e308), :number(1e308), :number(2.0), :category("long")],
+    ],
+  )
 }
 
 fn refusal(order: [Size], declared: [Declaration]) -> Text {

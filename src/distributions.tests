@@ -57,24 +57,18 @@ fn share_of(digits: [Digit], matches: fn(Digit) -> Bool) -> F64 {
   F64(digits.count(digit => matches(digit))) / F64(digits.size)
 }
 
-test "both distances agree with their definitions" (
+test "the distance of categories agrees with its definition" (
   first: Digit,
   others: List<Digit>,
   picks: List<Digit>,
 ) {
   source = others + [first]
   drawn = picks.map(pick => source[pick % source.size]) + [first]
-  var widest_gap = 0.0, variation = 0.0
+  var variation = 0.0
   for at in 0..10 {
-    gap = share_of(source, digit => digit <= at) - share_of(drawn, digit => digit <= at)
-    widest_gap = max(widest_gap, gap.abs())
-    variation += (
-      share_of(source, digit => digit == at) - share_of(drawn, digit => digit == at)
-    ).abs() / 2.0
+    gap = share_of(source, digit => digit == at) - share_of(drawn, digit => digit == at)
+    variation += gap.abs() / 2.0
   }
-
-  numbers = compare_numbers("n", source.map(digit => F64(digit)), drawn.map(digit => F64(digit)))
-  expect (numbers.distance - widest_gap).abs() < 1e-12
 
   names = List.filled_by(10, digit => "{digit}")
   categories = compare_categories(

@@ -2,8 +2,8 @@
 
 import ./models
 import ./rules { Relation }
-import ./tables { Column }
 import ./trees { TreeLimits }
+import /tests/samples { numbers }
 
 type Small = Int where 0 <= it <= 2
 type Position = Size where it <= 2
@@ -21,8 +21,6 @@ fn Demand.rule(self) -> Rule {
     :against(column, relation, number) => :limit(names[column], relation, F64(number))
   }
 }
-
-fn values_of(row: [Small; 3]) -> List<Value> { row.map(number => Value.number(F64(number))) }
 
 // Tries every choice of a source row for each column, and keeps those that are all in their leaves.
 fn possible_rows(model: Model, rows: Rows) -> List<List<Value>> {
@@ -49,9 +47,7 @@ test "a draw is short exactly when no possible row is acceptable, and says why" 
   ban_copies: Bool,
 ) {
   set_time_limit(120s)
-  source =
-    Table.new(names.map(name => Column { name, kind: :number }), rows.map(row => values_of(row)))
-
+  source = numbers(names, rows.map(row => row.map(number => F64(number))))
   order = if is_reversed { names.reversed() } else { names }
   model = models.learn(source, order, TreeLimits { min_leaf: 1 + spare })
   asked = demands.map(demand => demand.rule())

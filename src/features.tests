@@ -1,13 +1,8 @@
-import ./tables { Column }
+import /tests/samples { numbers }
 
 // The ends are 1, 5 and 2 after their starts.
 fn spans() -> Features {
-  rows = [[0.0, 1.0, 9.0], [10.0, 15.0, 9.0], [20.0, 22.0, 9.0]]
-  source = Table.new(
-    ["start", "end", "fee"].map(name => Column { name, kind: :number }),
-    rows.map(row => row.map(number => Value.number(number))),
-  )
-
+  source = numbers(["start", "end", "fee"], [[0.0, 1.0, 9.0], [10.0, 15.0, 9.0], [20.0, 22.0, 9.0]])
   Features.new(source, [:undeclared, :gap(0), :undeclared])
 }
 

@@ -1,5 +1,5 @@
-import lookalike { Column, Comparison, DrawOptions, Table, TreeLimits }
-import ./samples { room, stays_model }
+import lookalike { Comparison, DrawOptions, TreeLimits }
+import ./samples { room, stays_model, table_of }
 
 test "each column of a large draw is close to the source's" {
   comparison = lookalike.draw(stays_model(), 3000).comparison else panic("rows were drawn")
@@ -35,10 +35,10 @@ test "a pair's distance tells a learned table from a shuffled one" {
 
 // Each town of the source has its own postcode, and so with copies banned, no drawn town has.
 fn mismatched_towns(town_count: Size) -> Comparison {
-  source = Table.new(
-    [Column { name: "town", kind: :category }, Column { name: "postcode", kind: :category }],
-    List.filled_by(town_count, at => [:category("town {at}"), :category("P{at}")]),
-  )
+  source = table_of(["town", "postcode"], List.filled_by(town_count, at => [
+    :category("town {at}"),
+    :category("P{at}"),
+  ]))
 
   model = lookalike.learn(source, ["town", "postcode"], TreeLimits { max_depth: 0 })
   lookalike.draw(model, 50, [], DrawOptions { ban_copies: true }).comparison

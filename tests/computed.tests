@@ -1,7 +1,6 @@
-import lookalike { Column, Declaration, DrawOptions, Model, Rule, Table, Value }
-import ./samples { different_rows, in_own_order, number_columns, numbers }
+import lookalike { Declaration, DrawOptions, Rule, Table, Value }
+import ./samples { different_rows, in_own_order, numbers, product, table_of }
 
-fn product(inputs: [Value]) -> Value { :number(inputs[0].as_number() * inputs[1].as_number()) }
 fn difference(inputs: [Value]) -> Value { :number(inputs[0].as_number() - inputs[1].as_number()) }
 fn always(_inputs: [Value], value: Value) -> Value { value }
 
@@ -17,10 +16,13 @@ fn orders() -> Table {
 fn total() -> Declaration { :computed("total", ["price", "quantity"], product) }
 
 fn sizes() -> Table {
-  Table.new(number_columns(["a", "b"]) + [Column { name: "size", kind: :category }], [
-    [:number(1.0), :number(1.0), :category("low")],
-    [:number(2.0), :number(2.0), :category("high")],
-  ])
+  table_of(
+    ["a", "b", "size"],
+    [
+      [:number(1.0), :number(1.0), :category("low")],
+      [:number(2.0), :number(2.0), :category("high")],
+    ],
+  )
 }
 
 test "rules and the ban see the computed value" {
@@ -78,13 +80,10 @@ test "the source's own values are what's learned from, banned and compared" {
 }
 
 test "a later column learns from a computed category" {
-  source = Table.new(
-    [Column { name: "size", kind: :category }] + number_columns(["fee"]),
-    List.filled_by(10, at => [
-      :category(if at < 5 { "low" } else { "high" }),
-      :number(F64(at / 5)),
-    ]),
-  )
+  source = table_of(["size", "fee"], List.filled_by(10, at => [
+    :category(if at < 5 { "low" } else { "high" }),
+    :number(F64(at / 5)),
+  ]))
 
   (size, row) = each(("low", "low,0"), ("high", "high,1"))
   model = in_own_order(source, [:computed("size", [], always(_, :category(size)))])

@@ -1,4 +1,4 @@
-import lookalike { Column, DrawOptions, Rule, Table, TreeLimits, Value }
+import lookalike { DrawOptions, Rule, TreeLimits, Value }
 import ./samples { different_rows, in_own_order, numbers, stays_model, table_of }
 
 const no_copies = DrawOptions { ban_copies: true }
@@ -64,18 +64,11 @@ test "every promise holds for any small table" (
   ban_copies: Bool,
   is_reversed: Bool,
 ) {
-  source = Table.new(
-    [
-      Column { name: "team", kind: :category },
-      Column { name: "start", kind: :number },
-      Column { name: "end", kind: :number },
-    ],
-    (others + [first]).map(row => [
-      Value.category("t{row[0]}"),
-      :number(F64(row[1])),
-      :number(F64(row[2])),
-    ]),
-  )
+  source = table_of(["team", "start", "end"], (others + [first]).map(row => [
+    :category("t{row[0]}"),
+    :number(F64(row[1])),
+    :number(F64(row[2])),
+  ]))
 
   names = source.columns.map(column => column.name)
   model = lookalike.learn(source, if is_reversed { names.reversed() } else { names }, TreeLimits {

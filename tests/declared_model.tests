@@ -1,18 +1,12 @@
 // Compares a draw with a list of every row that the declarations and steps allow, worked out in
 // whole tenths.
 
-import lookalike { Declaration, DrawOptions, Rule, Step, TreeLimits, Value }
+import lookalike { DrawOptions, Rule, TreeLimits, Value }
+import ./generated { Earlier, Sort, StepSize, declarations_of, names, steps_of }
 import ./samples { numbers }
 
 type Tenths = Int where -2 <= it <= 3
 type Rows = List<[Tenths; 3]> where 1 <= it.size <= 3
-type Earlier = Size where it <= 1
-type StepTenths = Int where 1 <= it <= 4
-
-// An earlier column is taken modulo the number that there are.
-type Sort = undeclared | gap(base: Earlier) | negated(input: Earlier)
-
-const names: List<Text> = ["a", "b", "c"]
 
 // It gives NaN for 0, so that some tries have to be rejected.
 fn negated(inputs: [Value]) -> Value {
@@ -26,12 +20,12 @@ fn next_values(row: [Int], sort: Sort, rows: Rows) -> List<Int> {
   match sort {
     :undeclared => rows.map(own => Int(own[at]))
     :gap(base) => rows.map(own => row[base % at] + own[at] - own[base % at])
-    :negated(input) => if row[input % at] == 0 { [] } else { [-row[input % at]] }
+    :computed(input) => if row[input % at] == 0 { [] } else { [-row[input % at]] }
   }
 }
 
 // Searches every multiple that could be the nearest.
-fn rounded(tenths: Int, step: StepTenths?) -> Int {
+fn rounded(tenths: Int, step: StepSize?) -> Int {
   size = step else return tenths
   multiples = List.filled_by(61, at => (at - 30) * size)
   multiples.min_by(multiple => ((multiple - tenths).abs(), -multiple.abs())) else never
@@ -44,7 +38,7 @@ fn numbers_of(row: [Int]) -> List<F64> { row.map(tenths => F64(tenths) / 10.0) }
 test "the drawn rows are exactly the acceptable ones, whatever is declared or rounded" (
   rows: Rows,
   sorts: [Sort; 2],
-  sizes: [StepTenths?; 3],
+  sizes: [StepSize?; 3],
   limited: Earlier,
   limit: Tenths,
   seed: Int,
@@ -52,17 +46,10 @@ test "the drawn rows are exactly the acceptable ones, whatever is declared or ro
 ) {
   set_time_limit(120s)
   own_rows = rows.map(row => row.map(tenths => Int(tenths)))
-  var declared = List<Declaration>()
   var possible: List<List<Int>> = own_rows.map(own => [rounded(own[0], sizes[0])])
   var stuck = Set<Text>()
   for before, sort in sorts {
     at = before + 1
-    match sort {
-      :undeclared => {}
-      :gap(base) => declared.push(:gap(names[at], names[base % at]))
-      :negated(input) => declared.push(:computed(names[at], [names[input % at]], negated))
-    }
-
     if possible.any(row => next_values(row, sort, rows).is_empty()) { stuck.add(names[at]) }
     possible = possible.flat_map(row => {
       next_values(row, sort, rows).map(next => row + [rounded(next, sizes[at])])
@@ -74,15 +61,9 @@ test "the drawn rows are exactly the acceptable ones, whatever is declared or ro
     .map(row => numbers_of(row))
 
   source = numbers(names, own_rows.map(row => numbers_of(row)))
-  model = lookalike.learn_with(source, names, declared, TreeLimits {})
+  model = lookalike.learn_with(source, names, declarations_of(sorts, negated), TreeLimits {})
   rules = [Rule.limit(names[limited + 1], :at_most, F64(limit) / 10.0)]
-  var steps = List<Step>()
-  for at, size in sizes {
-    if size is some(tenths) {
-      steps.push(Step { column: names[at], size: F64(tenths) / 10.0 })
-    }
-  }
-
+  steps = steps_of(sizes, parts_in_one: 10.0)
   options = DrawOptions { seed, ban_copies, max_tries: 900, steps }
   sample = lookalike.draw_up_to(model, 900, rules, options)
 

@@ -1,6 +1,6 @@
-import lookalike { Column, DrawOptions, Model, Objection, Table, TreeLimits, Value }
+import lookalike { DrawOptions, Model, Objection, Table, TreeLimits, Value }
 import random
-import ./samples { different_rows, in_own_order, number_columns, numbers }
+import ./samples { different_rows, in_own_order, numbers, table_of }
 
 fn spans(rows: [List<F64>]) -> Model {
   in_own_order(numbers(["start", "end"], rows), [:gap("end", "start")])
@@ -10,14 +10,11 @@ fn length(row: [Value]) -> F64 { row[1].as_number() - row[0].as_number() }
 
 // Each call starts at a multiple of 10,000. An even one is short, and an odd one is long.
 fn calls() -> Table {
-  Table.new(
-    number_columns(["start", "end"]) + [Column { name: "band", kind: :category }],
-    List.filled_by(1000, at => [
-      :number(F64(at * 10_000)),
-      :number(F64(at * 10_000 + if at % 2 == 0 { 30 } else { 600 })),
-      :category(if at % 2 == 0 { "short" } else { "long" }),
-    ]),
-  )
+  table_of(["start", "end", "band"], List.filled_by(1000, at => [
+    :number(F64(at * 10_000)),
+    :number(F64(at * 10_000 + if at % 2 == 0 { 30 } else { 600 })),
+    :category(if at % 2 == 0 { "short" } else { "long" }),
+  ]))
 }
 
 test "a gap that never varies is kept, and so every row is a copy" {

@@ -1,13 +1,15 @@
 // Searching a whole list for each row would take these tests far past their time limit.
 
-import lookalike { Column, Model, Rule, Table, Value }
+import lookalike { Model, Rule }
+import ./samples { table_of }
 
 fn sku(number: Int) -> Text { "sku-{number.zero_pad(6)}" }
 
 // Its source has the products 0 to 9.
 fn sales_model() -> Model {
-  rows: List<List<Value>> = List.filled_by(10, number => [Value.category(sku(number))])
-  lookalike.learn(Table.new([Column { name: "sku", kind: :category }], rows), ["sku"])
+  lookalike.learn(table_of(["sku"], List.filled_by(10, number => [:category(sku(number))])), [
+    "sku",
+  ])
 }
 
 // Lists 100,000 products, with the source's 0 to 4 in the middle.

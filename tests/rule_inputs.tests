@@ -1,6 +1,7 @@
 // What a rule is given to judge.
 
-import lookalike { Declaration, DrawOptions, Model, Rule, Step, TreeLimits, Value }
+import lookalike { DrawOptions, Model, Rule, Step, TreeLimits, Value }
+import ./generated { Sort, StepSize, declarations_of, names, steps_of }
 import ./samples { different_rows, in_own_order, numbers, table_of }
 
 test "rules that accept the same rounded numbers give the same rows" {
@@ -38,31 +39,12 @@ type Number = Int where -9 <= it <= 9
 type Rows = List<[Number; 3]> where 1 <= it.size <= 6
 type Position = Size where it <= 2
 type Positions = List<Position> where it.size <= 3
-type StepSize = Int where 2 <= it <= 5
-type Sort = undeclared | gap | computed
-
-const names: List<Text> = ["a", "b", "c"]
 
 fn tripled(inputs: [Value]) -> Value { :number(inputs[0].as_number() * 3.0) }
 
-// Each column after the first may follow from the one before it.
 fn model_of(rows: Rows, sorts: [Sort; 2]) -> Model {
-  var declared = List<Declaration>()
-  for before, sort in sorts {
-    match sort {
-      :undeclared => {}
-      :gap => declared.push(:gap(names[before + 1], names[before]))
-      :computed => declared.push(:computed(names[before + 1], [names[before]], tripled))
-    }
-  }
-
-  in_own_order(numbers(names, rows.map(row => row.map(number => F64(number)))), declared)
-}
-
-fn steps_of(sizes: [StepSize?; 3]) -> List<Step> {
-  List
-    .filled_by(3, at => sizes[at].map(size => Step { column: names[at], size: F64(size) }))
-    .filter_map(step => step)
+  source = numbers(names, rows.map(row => row.map(number => F64(number))))
+  in_own_order(source, declarations_of(sorts, tripled))
 }
 
 fn sum_is_low(values: [Value], sizes: [StepSize?]) -> Bool {

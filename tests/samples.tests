@@ -1,4 +1,4 @@
-// Tables that several test files use.
+// Tables and helpers that several test files use.
 
 import lookalike { Column, Declaration, DrawOptions, Model, Rule, Step, Table, Value }
 import random
@@ -25,21 +25,17 @@ pub fn stays() -> Table {
     }
   }
 
-  Table.new(
-    [Column { name: "room", kind: :category }] + number_columns(["price", "start", "end"]),
-    rows,
-  )
+  table_of(["room", "price", "start", "end"], rows)
 }
 
 pub fn stays_model() -> Model { lookalike.learn(stays(), ["room", "price", "start", "end"]) }
 
 pub fn numbers(names: [Text], rows: [List<F64>]) -> Table {
-  Table.new(number_columns(names), rows.map(row => row.map(number => Value.number(number))))
+  columns = names.map(name => Column { name, kind: :number })
+  Table.new(columns, rows.map(row => row.map(number => Value.number(number))))
 }
 
-pub fn number_columns(names: [Text]) -> List<Column> {
-  names.map(name => Column { name, kind: :number })
-}
+pub fn product(inputs: [Value]) -> Value { :number(inputs[0].as_number() * inputs[1].as_number()) }
 
 pub fn in_own_order(source: Table, declared: [Declaration]) -> Model {
   lookalike.learn_with(source, source.columns.map(column => column.name), declared)

@@ -1,7 +1,5 @@
-import lookalike {
-  Column, Declaration, DrawOptions, Model, Rule, RuleError, Step, StepError, Table, Value,
-}
-import ./samples { different_rows, in_own_order, numbers, stays_model }
+import lookalike { Declaration, DrawOptions, Model, Rule, RuleError, Step, StepError, Value }
+import ./samples { different_rows, in_own_order, numbers, product, stays_model, table_of }
 
 fn step(column: Str, size: F64) -> Step { Step { column, size } }
 
@@ -9,7 +7,6 @@ fn one_column(name: Str, values: [F64]) -> Model {
   in_own_order(numbers([name], values.map(value => [value])), [])
 }
 
-fn product(inputs: [Value]) -> Value { :number(inputs[0].as_number() * inputs[1].as_number()) }
 fn scaled(inputs: [Value], factor: F64) -> Value { :number(inputs[0].as_number() * factor) }
 
 fn spans() -> Model {
@@ -62,8 +59,7 @@ test "a computed number is rounded" {
 }
 
 test "a step that makes no sense is refused, even for no rows" {
-  columns = [Column { name: "price", kind: :number }, Column { name: "room", kind: :category }]
-  model = in_own_order(Table.new(columns, [[:number(80.0), :category("single")]]), [])
+  model = in_own_order(table_of(["price", "room"], [[:number(80.0), :category("single")]]), [])
   (steps, expected): (List<Step>, StepError) = each(
     ([step("prize", 1.0)], :step_for_unknown_column("prize")),
     ([step("room", 1.0)], :step_for_categories("room")),
