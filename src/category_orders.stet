@@ -53,11 +53,15 @@ fn order_by_classes(groups: [[Point]], classes: [Size], class_count: Size) -> Li
 
   cells = cells_of(groups, classes, class_count)
   islands = islands_of(cells, groups.size, class_count)
-  var order = order_by(scores_of(cells, groups.size, class_count))
+  by_score = order_by(scores_of(cells, groups.size, class_count))
+  var keyed = by_score.map(group => (islands[group], group))
+  spec unsorted = keyed
 
   // The sort is stable, so each island's groups stay in the order of their scores.
-  order.sort_by_int(group => islands[group])
-  order
+  keyed.sort_by_int(pair => pair.0)
+  prove identical(unsorted.map(pair => pair.1), by_score)
+  proof permutation_map(keyed, unsorted, pair => pair.1)
+  keyed.map(pair => pair.1)
 }
 
 // Returns the keys' indexes, with the lowest key's first.

@@ -52,7 +52,7 @@ pub fn Proposer.propose(self, edit rng: Rng) -> Try {
 // Fills in this turn's column, or returns why the row has to start again. A value that isn't
 // computed comes from a donor, which is a random source row in the leaf that matches the row so
 // far.
-fn Proposer.draw_cell(
+inline fn Proposer.draw_cell(
   self,
   turn: Size,
   edit row: List<Value>,
@@ -93,7 +93,7 @@ fn Proposer.draw_cell(
 
 // Puts the donor's value in this turn's column, or with no donor the computed one, and returns any
 // reason to reject it.
-fn Proposer.try_value(
+inline fn Proposer.try_value(
   self,
   turn: Size,
   donor: Size?,

@@ -54,13 +54,29 @@ pub fn report(requested: Size, missing: Size, tally: Tally) -> Shortfall {
     result.bad_values.get(column) == tally.get(:bad_value(column))
   }
 
+  claim result.bad_values.is_empty() or any reason, _ in tally { reason is :bad_value(_) }
   claim result.objections.values().sum() + result.bad_values.values().sum() == tally.values().sum()
 
   var objections = Map<Objection, Int>(), bad_values = Map<Text, Int>()
-  for reason, tries in tally {
-    match reason {
-      :objection(objection) => objections[objection] = tries
-      :bad_value(column) => bad_values[column] = tries
+  entries = tally.entry_list()
+  for done, entry in entries {
+    invariant every objection: Objection {
+      spec reason = Reason.objection(objection)
+      objections.get(objection)
+        == if entries[..done].any(own => own.key == reason) { tally.get(reason) } else { none }
+    }
+
+    invariant every column: Text {
+      spec reason = Reason.bad_value(column)
+      bad_values.get(column)
+        == if entries[..done].any(own => own.key == reason) { tally.get(reason) } else { none }
+    }
+
+    invariant objections.values().sum() + bad_values.values().sum() == tally.values()[..done].sum()
+
+    match entry.key {
+      :objection(objection) => objections[objection] = entry.value
+      :bad_value(column) => bad_values[column] = entry.value
     }
   }
 
