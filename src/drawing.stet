@@ -7,7 +7,7 @@ import random { Rng }
 import ./draw_options { DrawOptions }
 import ./judges { Judge }
 import ./models { Model }
-import ./proposals { Proposer, Try }
+import ./proposals { Draft, Proposer }
 import ./rules { Rule, RuleError }
 import ./shortfalls { Objection, Reason, Shortfall, Tally }
 import ./steps { StepError }
@@ -105,49 +105,47 @@ fn draw_row(proposer: Proposer, index: Int) -> Search {
   // It gives up only after that many real tries, of which none passed.
   claim if result is :gave_up(_) {
     try_row.calls.size == judge.options.max_tries
-      and every try_row returned outcome { outcome is :rejected(_) }
+      and every try_row returned outcome { outcome is not none }
   }
 
   // Each count is of the tries that were rejected for that reason.
   claim if result is :gave_up(tally) {
     every reason: Reason {
       (tally.get(reason) else 0)
-        == try_row.calls.count(call => call.result is some(:rejected(met)) and met == reason)
+        == try_row.calls.count(call => call.result is some(some(met)) and met == reason)
     }
   }
 
   options = proposer.judge.options
-  var rng = random.stream(options.seed, index), tally = Tally()
+  var rng = random.stream(options.seed, index), draft = proposer.new_draft(), tally = Tally()
   for tried in 0..options.max_tries {
     invariant try_row.calls.size == tried and accounts_for(tally, tried, judge)
-    invariant every try_row returned outcome { outcome is :rejected(_) }
+    invariant draft.is_begun(0, judge)
+    invariant every try_row returned outcome { outcome is not none }
     invariant every reason: Reason {
       (tally.get(reason) else 0)
-        == try_row.calls.count(call => call.result is some(:rejected(met)) and met == reason)
+        == try_row.calls.count(call => call.result is some(some(met)) and met == reason)
     }
 
-    match take try_row(proposer, edit rng) {
-      :row(row) => return :found(row)
-      :rejected(reason) => tally.increment(reason)
-    }
+    reason = try_row(proposer, edit draft, edit rng) else return :found(draft.row)
+    tally.increment(reason)
   }
 
   :gave_up(tally)
 }
 
-fn try_row(proposer: Proposer, edit rng: Rng) -> Try {
+// Returns why the try was rejected, or none if the draft now has a row that may be returned.
+fn try_row(proposer: Proposer, edit draft: Draft, edit rng: Rng) -> Reason? {
   spec judge = proposer.judge
+  proved require draft.is_begun(0, judge)
+  claim draft.is_begun(0, judge)
   claim match result {
-    :row(row) => may_return(row, judge.model, judge.rules, judge.options)
-    :rejected(reason) => reason.can_arise(judge.model, judge.rules, judge.options)
+    none => may_return(draft.row, judge.model, judge.rules, judge.options)
+    some(reason) => reason.can_arise(judge.model, judge.rules, judge.options)
   }
 
-  proposed = proposer.propose(edit rng)
-  if proposed is :row(row) and objection_to(row, proposer.judge) is some(objection) {
-    return :rejected(:objection(objection))
-  }
-
-  proposed
+  if proposer.propose(edit draft, edit rng) is some(reason) { return reason }
+  :objection(try objection_to(draft.row, proposer.judge))
 }
 
 // Every rule is tested here on the finished row, whatever was tested while it was being built.

@@ -310,7 +310,7 @@ internal fn Model.fill(
       and @can_take(position, old row, row[position])
       and @is_ranked(position, row, row_ranks)
   } else {
-    (@is_declared(position) or step is not none) and any value: Value {
+    identical(row, old row) and (@is_declared(position) or step is not none) and any value: Value {
       @offers(position, old row, value, step) and not @can_take(position, old row, value)
     }
   }

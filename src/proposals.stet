@@ -19,68 +19,66 @@ pub type Proposer {
 }
   claim @judge.model.are_step_sizes(@step_sizes, @judge.options.steps)
 
-// What came of one try at a row.
-pub type Try = row(List<Value>) | rejected(Reason)
+// A row that's being filled in, with its rank in each feature.
+pub data Draft { row: List<Value>, ranks: List<Size> }
 
 pub fn Proposer.new(take judge: Judge) -> Proposer {
   step_sizes = judge.model.step_sizes(judge.options.steps)
   Proposer { judge, step_sizes }
 }
 
-// Fills in a row in the model's order.
-pub fn Proposer.propose(self, edit rng: Rng) -> Try {
+// The first source row only gives this its shape. Each try replaces every value before it's read,
+// so one draft serves for all of a row's tries.
+pub fn Proposer.new_draft(self) -> Draft {
+  claim result.is_begun(0, @judge)
+
+  Draft { row: @judge.model.source.rows[0], ranks: @judge.model.blank_ranks() }
+}
+
+// Fills in the draft in the model's order, or returns why this try was rejected.
+pub fn Proposer.propose(self, edit draft: Draft, edit rng: Rng) -> Reason? {
+  proved require draft.is_begun(0, @judge)
+  claim draft.is_begun(0, @judge)
   claim match result {
-    :row(row) => @judge.model.can_give_with(row, @judge.options.steps)
-    :rejected(reason) => can_arise(reason, @judge)
+    none => @judge.model.can_give_with(draft.row, @judge.options.steps)
+    some(reason) => can_arise(reason, @judge)
   }
 
-  model = @judge.model
+  for turn in 0..@judge.model.order.size {
+    invariant draft.is_begun(turn, @judge)
 
-  // The first source row only gives this its shape. Every value is replaced before it's read.
-  var row = copy model.source.rows[0], row_ranks = model.blank_ranks()
-  for turn in 0..model.order.size {
-    invariant is_begun(row, row_ranks, turn, @judge)
-
-    if @draw_cell(turn, edit row, edit row_ranks, edit rng) is some(reason) {
-      return :rejected(reason)
-    }
+    if @draw_cell(turn, edit draft, edit rng) is some(reason) { return reason }
   }
 
-  :row(row)
+  none
 }
 
 // Fills in this turn's column, or returns why the row has to start again. A value that isn't
 // computed comes from a donor, which is a random source row in the leaf that matches the row so
 // far.
-inline fn Proposer.draw_cell(
-  self,
-  turn: Size,
-  edit row: List<Value>,
-  edit row_ranks: List<Size>,
-  edit rng: Rng,
-) -> Reason? {
-  proved require turn < @judge.model.order.size and is_begun(row, row_ranks, turn, @judge)
+inline fn Proposer.draw_cell(self, turn: Size, edit draft: Draft, edit rng: Rng) -> Reason? {
+  proved require turn < @judge.model.order.size and draft.is_begun(turn, @judge)
   claim match result {
-    none => is_begun(row, row_ranks, turn + 1, @judge)
-    some(reason) => can_arise(reason, @judge)
+    none => draft.is_begun(turn + 1, @judge)
+    some(reason) => can_arise(reason, @judge) and draft.is_begun(turn, @judge)
   }
 
   model = @judge.model
   position = model.order[turn]
 
   // A computed value would be the same each time, so it gets no second chance.
-  if model.is_computed(position) { return @try_value(turn, none, edit row, edit row_ranks) }
+  if model.is_computed(position) { return @try_value(turn, none, edit draft) }
 
-  proof models.earlier_ranks_find_the_leaf(model, turn, row, row_ranks)
-  donors = model.donors(position, row_ranks)
+  proof models.earlier_ranks_find_the_leaf(model, turn, draft.row, draft.ranks)
+  donors = model.donors(position, draft.ranks)
   var donors_left = donors_per_cell
   loop {
     decreases donors_left
-    invariant donors_left > 0 and donors == model.matching_leaf(position, row)
-    invariant is_begun(row, row_ranks, turn, @judge)
+    invariant donors_left > 0 and donors == model.matching_leaf(position, draft.row)
+    invariant draft.is_begun(turn, @judge)
 
     donor = rng.choice(donors) else panic("no leaf is empty")
-    reason = @try_value(turn, donor, edit row, edit row_ranks) else return none
+    reason = @try_value(turn, donor, edit draft) else return none
     donors_left -= 1
 
     // If the donor breaks a rule too, the rules are selecting a part of the source. Then the whole
@@ -93,42 +91,32 @@ inline fn Proposer.draw_cell(
 
 // Puts the donor's value in this turn's column, or with no donor the computed one, and returns any
 // reason to reject it.
-inline fn Proposer.try_value(
-  self,
-  turn: Size,
-  donor: Size?,
-  edit row: List<Value>,
-  edit row_ranks: List<Size>,
-) -> Reason? {
-  spec leaf = @judge.model.matching_leaf(@judge.model.order[turn], old row)
-  proved require turn < @judge.model.order.size and is_begun(row, row_ranks, turn, @judge)
+inline fn Proposer.try_value(self, turn: Size, donor: Size?, edit draft: Draft) -> Reason? {
+  spec leaf = @judge.model.matching_leaf(@judge.model.order[turn], old draft.row)
+  proved require turn < @judge.model.order.size and draft.is_begun(turn, @judge)
   proved require (donor is not none) == @judge.model.has_tree(@judge.model.order[turn])
   proved require if donor is some(own) { leaf.has(own) }
   claim match result {
-    none => is_begun(row, row_ranks, turn + 1, @judge)
-    some(reason) => can_arise(reason, @judge)
+    none => draft.is_begun(turn + 1, @judge)
+    some(reason) => can_arise(reason, @judge) and draft.is_begun(turn, @judge)
   }
 
-  // After a broken rule, another donor can be tried.
-  claim if result is some(:objection(_)) {
-    is_begun(row, row_ranks, turn, @judge)
-      and @judge.model.matching_leaf(@judge.model.order[turn], row) == leaf
-  }
+  claim @judge.model.matching_leaf(@judge.model.order[turn], draft.row) == leaf
 
   model = @judge.model
   position = model.order[turn]
-  if not model.fill(position, donor, @step_sizes[position], edit row, edit row_ranks) {
+  if not model.fill(position, donor, @step_sizes[position], edit draft.row, edit draft.ranks) {
     return :bad_value(model.source.columns[position].name)
   }
 
-  proof value_is_ready_for_rules(@judge, turn, old row, old row_ranks, row, row_ranks)
-  broken = @judge.broken_rule(turn, row) else return none
+  proof value_is_ready_for_rules(@judge, turn, old draft, draft)
+  broken = @judge.broken_rule(turn, draft.row) else return none
 
   // Giving up here would blame the rule truly, though the row isn't finished.
   proof judges.broken_early_is_broken(
     model,
     @judge.rules[broken],
-    row,
+    draft.row,
     turn + 1,
     @judge.options.steps,
   )
