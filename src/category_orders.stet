@@ -13,7 +13,6 @@ fn line_up(groups: [[Point]], order: [Int]) -> List<Point> {
   claim never panics
 
   proof joining_is_a_permutation(groups, order)
-  proof permutation_distinct(order, range_list(0, groups.size), at => at)
 
   var points = List<Point>()
   for done, at in order {
@@ -60,7 +59,6 @@ fn order_by_classes(groups: [[Point]], classes: [Size], class_count: Size) -> Li
   // The sort is stable, so each island's groups stay in the order of their scores.
   keyed.sort_by_int(pair => pair.0)
   prove identical(unsorted.map(pair => pair.1), by_score)
-  proof permutation_map(keyed, unsorted, pair => pair.1)
   keyed.map(pair => pair.1)
 }
 
@@ -73,7 +71,6 @@ fn order_by(keys: [F64]) -> List<Int> {
   spec unsorted = keyed
   keyed.sort_by(pair => pair.0)
   prove identical(unsorted.map(pair => pair.1), range_list(0, keys.size))
-  proof permutation_map(keyed, unsorted, pair => pair.1)
   keyed.map(pair => pair.1)
 }
 

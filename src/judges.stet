@@ -144,6 +144,7 @@ pub fn Judge.bans(self, row: [Value]) -> Bool {
   proved require tables.is_row_of(source.columns, row)
   claim result == (@options.ban_copies and any own in source.rows { tables.are_equal(row, own) })
 
+  // Looking in the set is the same as comparing the row with each of the source's.
   proof row_sets.agrees_with_search(
     @banned,
     if @options.ban_copies { source.rows } else { [] },

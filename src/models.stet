@@ -256,7 +256,6 @@ internal fn Model.rounded_row(self, donor: Size, step_sizes: [F64?]) -> List<Val
 
   var row = copy @source.rows[donor]
   for turn, position in @order {
-    invariant tables.is_row_of(@source.columns, row)
     invariant every done in @order[..turn] { is_rounded_to(row[done], step_sizes[done]) }
 
     if row[position] is :category(_) { continue }

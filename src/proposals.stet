@@ -45,6 +45,7 @@ pub fn Proposer.propose(self, edit draft: Draft, edit rng: Rng) -> Reason? {
   }
 
   for turn in 0..@judge.model.order.size {
+    // The columns so far are done, and later turns leave them alone.
     invariant draft.is_begun(turn, @judge)
 
     if @draw_cell(turn, edit draft, edit rng) is some(reason) { return reason }

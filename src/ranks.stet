@@ -103,6 +103,7 @@ fn middle_ranks(ascending: [F64]) -> List<Size> {
       every j in lower..ascending.size { ascending[i] < ascending[j] }
     }
 
+    // The ranks so far are in the same order as their numbers.
     invariant every i in 0..lower {
       every j in 0..lower { (ranks[i] < ranks[j]) == (ascending[i] < ascending[j]) }
     }
@@ -114,13 +115,7 @@ fn middle_ranks(ascending: [F64]) -> List<Size> {
       upper += 1
     }
 
-    spec before = ranks
-    for at in lower..upper {
-      invariant every i in 0..lower { ranks[i] == before[i] }
-      invariant every i in lower..at { ranks[i] == (lower + upper) / 2 }
-
-      ranks[at] = (lower + upper) / 2
-    }
+    for at in lower..upper { ranks[at] = (lower + upper) / 2 }
 
     lower = upper
   }

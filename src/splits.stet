@@ -94,7 +94,6 @@ fn sorted_points(asked: RankedColumn, rows: [Size]) -> List<Point> {
 
   // There was a point for each row, and sorting only moves them.
   prove identical(unsorted.map(point => row_of(point, rows)), rows)
-  proof permutation_map(points, unsorted, point => row_of(point, rows))
   points
 }
 
