@@ -190,7 +190,7 @@ pub fn Judge.rules_out(self, donor: Size, position: Size) -> Bool {
   }
 }
 
-// Unlike a drawn row, a donor's may break rules that were due at earlier columns. Those don't count
+// Unlike a drawn row, a donor's may break rules that don't name this column. Those don't count
 // here, since they've already had their effect on the row that's being drawn, and counting them
 // twice would make their groups too rare. They're only tried so that the row can be kept from any
 // rule that may rely on them.

@@ -154,8 +154,8 @@ pub spec fn Model.rank_of(self, position: Int, value: Value) -> Size {
   @features.ranked[position].scale.rank(value) else 0
 }
 
-// Whether there's a rank for each feature.
-internal spec fn Model.has_room(self, row_ranks: [Size]) -> Bool {
+// Whether the list has a rank for each of the model's features.
+internal spec fn Model.fits_features(self, row_ranks: [Size]) -> Bool {
   row_ranks.size == @features.ranked.size
 }
 

@@ -56,7 +56,7 @@ internal proof fn earlier_ranks_find_the_leaf(
 ) {
   require turn < model.order.size
     and row.size == model.source.columns.size
-    and model.has_room(row_ranks)
+    and model.fits_features(row_ranks)
   require every position in model.order[..turn] { model.is_ranked(position, row, row_ranks) }
 
   spec position = model.order[turn]

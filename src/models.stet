@@ -213,7 +213,7 @@ pub fn Model.leaf_sizes(self, position: Size) -> List<Size> {
 
 // Returns the ranks of a row that has no values yet. There's one for each feature.
 internal fn Model.blank_ranks(self) -> List<Size> {
-  claim @has_room(result)
+  claim @fits_features(result)
 
   List.filled(@features.ranked.size, Size(0))
 }
@@ -222,7 +222,7 @@ internal fn Model.blank_ranks(self) -> List<Size> {
 // gaps have these ranks.
 internal fn Model.donors(self, position: Size, row_ranks: [Size]) -> [Size] {
   from self
-  proved require @has_tree(position) and @has_room(row_ranks)
+  proved require @has_tree(position) and @fits_features(row_ranks)
   claim result == @leaf_for_ranks(position, row_ranks)
   claim result.size > 0 and every donor in result { donor < @source.rows.size }
 
@@ -301,7 +301,7 @@ internal fn Model.fill(
 ) -> Bool {
   proved require position < @plans.size and (donor is not none) == @has_tree(position)
   proved require if donor is some(own) { @matching_leaf(position, row).has(own) }
-  proved require tables.is_row_of(@source.columns, row) and @has_room(row_ranks)
+  proved require tables.is_row_of(@source.columns, row) and @fits_features(row_ranks)
   claim if result {
     row.size == (old row).size
       and identical(row, (old row).with_item_at(position, row[position]))

@@ -11,7 +11,7 @@ spec fn can_arise(reason: Reason, judge: Judge) -> Bool {
 pub spec fn Draft.is_begun(self, turns: Int, judge: Judge) -> Bool {
   spec model = judge.model
   model.can_begin(@row, turns, judge.options.steps)
-    and model.has_room(@ranks)
+    and model.fits_features(@ranks)
     and (every position in model.order[..turns] { model.is_ranked(position, @row, @ranks) })
     and judges.meets_testable(judge.rules, model, @row, turns)
 }

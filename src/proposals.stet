@@ -91,7 +91,7 @@ inline fn Proposer.draw_cell(self, turn: Size, edit draft: Draft, edit rng: Rng)
 }
 
 // Puts the donor's value in this turn's column, or with no donor the computed one, and returns any
-// reason to reject it.
+// reason to reject it. This and `draw_cell` are inline because they run for every cell of a draw.
 inline fn Proposer.try_value(self, turn: Size, donor: Size?, edit draft: Draft) -> Reason? {
   spec leaf = @judge.model.matching_leaf(@judge.model.order[turn], old draft.row)
   proved require turn < @judge.model.order.size and draft.is_begun(turn, @judge)

@@ -43,7 +43,8 @@ pub type Reason = objection(Objection) | bad_value(column: Text)
 // How many of one row's tries were rejected for each reason.
 pub type Tally = Map<Reason, Int>
 
-// This isn't a method, so that the package's callers don't see it.
+// Sorts a tally's counts into a shortfall. This isn't a method, so that the package's callers don't
+// see it.
 pub fn report(requested: Size, missing: Size, tally: Tally) -> Shortfall {
   claim result.requested == requested and result.missing == missing
   claim every objection: Objection {
