@@ -1,6 +1,6 @@
 #!/bin/sh
-# Checks that an importer can prove the claims with no custom rule, and with the one in README.md,
-# which would panic on the wrong columns.
+# Checks that an importer can prove the claims with no custom rule, and with one that would panic
+# on the wrong columns.
 set -eu
 
 for rule in ':compare("end", :above, "start")' ':custom(["start", "end"], is_short)'; do
